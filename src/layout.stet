@@ -1,0 +1,21 @@
+// The shape of the cart. Its slots form a ring, numbered from 0, and stations use the same numbers.
+must not panic
+
+const max_slots = 256
+
+pub type SlotCount = Int where 1 <= it <= max_slots
+pub type Position = Int where 0 <= it < max_slots
+
+pub data Layout { slot_count: SlotCount, reach: Size }
+
+pub fn Layout.has(self, position: Position) -> Bool { position < @slot_count }
+
+// The number of steps between two positions, by the shorter way round.
+pub fn Layout.distance(self, a: Position, b: Position) -> Int {
+  gap = (a - b).abs()
+  min(gap, @slot_count - gap)
+}
+
+pub fn Layout.reaches(self, station: Position, slot: Position) -> Bool {
+  @distance(station, slot) <= @reach
+}

@@ -1,0 +1,94 @@
+// These tests run the real main on a simulated network and clock.
+import tasks
+import server/scenarios { checkpoint, send_sigterm, wait, write_bytes }
+
+// The cart has six slots, and each station reaches three of them.
+fn with_server(scenario: fn()) {
+  settings = ["--listen", "127.0.0.1:8090", "--slots", "6", "--reach", "1"]
+  scenarios.run(main, settings: settings, scenario)
+}
+
+// Sends text on the named connection, which stays open, and returns what arrives within a second.
+fn send(connection: Str, text: Str) -> Text {
+  write_bytes(connection, text, 1s).bytes().utf8_lossy()
+}
+
+fn receive(connection: Str) -> Text { send(connection, "") }
+
+// Connects a station that has no claims yet.
+fn join(connection: Str, station: Int) {
+  expect send(connection, "STATION {station}\n") == "READY\n"
+}
+
+fn expect_goodbye(connection: Str, text: [u8], goodbye: Str) {
+  reply = write_bytes(connection, text, 1s)
+  expect reply.bytes() == goodbye
+  expect reply.is_closed()
+}
+
+test "a station gets the slots in its reach, nearest first, and then waits" with scenarios {
+  with_server(() => {
+    join("a", 0)
+    expect send("a", "CLAIM bolt\nCLAIM nut\r\nCLAIM clip\nCLAIM seal\n")
+      == "SLOT bolt 0\nSLOT nut 1\nSLOT clip 5\nWAIT seal\n"
+  })
+}
+
+test "a claim may be repeated, but only by its own station" with scenarios {
+  with_server(() => {
+    join("a", 0)
+    join("b", 3)
+    _ = send("a", "CLAIM bolt\nCLAIM nut\nCLAIM clip\nCLAIM seal\n")
+    expect send("a", "CLAIM nut\nCLAIM seal\n") == "SLOT nut 1\nWAIT seal\n"
+    expect send("b", "CLAIM nut\nCLAIM seal\n") == "REFUSED nut taken\nREFUSED seal taken\n"
+  })
+}
+
+test "of the stations that claim a part at once, one gets it" with scenarios {
+  with_server(() => {
+    for station in 0..3 { join("s{station}", station) }
+    replies = simulate(only: [], () => tasks.map_index(3, i => send("s{i}", "CLAIM bolt\n")))
+    expect replies.count(reply => reply.starts_with("SLOT bolt ")) == 1
+    expect replies.count(reply => reply == "REFUSED bolt taken\n") == 2
+  })
+}
+
+test "a connection has to begin with a station on the cart" with scenarios {
+  with_server(() => {
+    line = each("CLAIM bolt", "STATION 6", "STATION -1", "STATION 99999999999999999999", "STATION")
+    expect_goodbye("a", "{line}\nCLAIM nut\n", "BYE bad\n")
+  })
+}
+
+test "a bad line closes the connection, and nothing after it is done" with scenarios {
+  with_server(() => {
+    join("a", 0)
+    line =
+      each("", "CLAIM", "CLAIM a b", "CLAIM é", "STATION 1", "CLAIM {"x".repeat(each(65, 300))}")
+    expect_goodbye("a", "{line}\nCLAIM nut\n", "BYE bad\n")
+
+    join("b", 3)
+    expect send("b", "CLAIM nut\n") == "SLOT nut 3\n"
+  })
+}
+
+test "a station may stay silent, but a stranger may not" with scenarios {
+  with_server(() => {
+    join("a", 0)
+    expect receive("stranger") == ""
+    wait(5m)
+    expect_goodbye("stranger", "", "BYE idle\n")
+    expect send("a", "CLAIM bolt\n") == "SLOT bolt 0\n"
+  })
+}
+
+test "a shutdown says goodbye, and doesn't wait for an idle station" with scenarios {
+  with_server(() => {
+    join("a", 0)
+    since = checkpoint()
+    send_sigterm()
+    expect since.exit_codes() == [0]
+    expect checkpoint().at - since.at < 1000
+    expect_goodbye("a", "", "BYE stopping\n")
+  })
+}

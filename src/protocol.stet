@@ -1,0 +1,32 @@
+// Reads the lines that stations send, and writes the ones that they get. README.md lists them.
+must not panic
+
+import ./cart { Answer }
+import ./layout { Layout, Position }
+import ./rack { Part }
+
+pub const max_line_size = 256
+
+pub type Command = submit(Part)
+
+// Reads a connection's first line, which says which station it is.
+pub fn parse_station(line: [u8], layout: Layout) -> Position? {
+  ["STATION", number] = (try line.utf8()).words().list() else return none
+  station = try Position.of(try number.parse_digits(10))
+  if layout.has(station) { station } else { none }
+}
+
+pub fn parse_command(line: [u8]) -> Command? {
+  match (try line.utf8()).words().list() {
+    ["CLAIM", part] => :submit(try Part.of(part))
+    else => none
+  }
+}
+
+pub fn answer_line(part: Part, answer: Answer) -> Text {
+  match answer {
+    :slot(slot) => "SLOT {part} {slot}\n"
+    :wait => "WAIT {part}\n"
+    :refused(why) => "REFUSED {part} {why.name}\n"
+  }
+}
