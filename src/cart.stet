@@ -36,3 +36,17 @@ pub fn Cart.submit(edit self, wanted: Claim) -> Answer {
   @waiting.push(wanted)
   :wait
 }
+
+// The station's parts that hold a slot, by slot, and then those that wait, oldest first.
+pub fn Cart.claims_of(self, station: Position) -> List<(Part, Answer)> {
+  var claims = List<(Part, Answer)>()
+  for slot, content in @rack.slots {
+    if content is some(held) and held.station == station { claims.push((held.part, :slot(slot))) }
+  }
+
+  for waiter in @waiting {
+    if waiter.station == station { claims.push((waiter.part, :wait)) }
+  }
+
+  claims
+}

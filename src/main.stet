@@ -4,6 +4,7 @@ import tasks
 import server/listener
 import server/mailbox
 import ./layout { Layout, SlotCount }
+import ./outbox { Outboxes }
 import ./owner { Requests }
 import ./talk
 
@@ -18,7 +19,7 @@ data Options is cli.Cli {
 fn main() {
   Options { listen: address, slots, reach } = cli.read<Options>("slot-server")
   layout = Layout { slot_count: slots, reach }
-  with Requests = mailbox.new() {
+  with Requests = mailbox.new(), Outboxes = outbox.new() {
     has_listened = listener.serve(
       address.host,
       address.port,

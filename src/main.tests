@@ -1,6 +1,6 @@
 // These tests run the real main on a simulated network and clock.
 import tasks
-import server/scenarios { checkpoint, send_sigterm, wait, write_bytes }
+import server/scenarios { checkpoint, close, send_sigterm, wait, write_bytes }
 
 // The cart has six slots, and each station reaches three of them.
 fn with_server(scenario: fn()) {
@@ -17,7 +17,7 @@ fn receive(connection: Str) -> Text { send(connection, "") }
 
 // Connects a station that has no claims yet.
 fn join(connection: Str, station: Int) {
-  expect send(connection, "STATION {station}\n") == "READY\n"
+  expect send(connection, "STATION {station}\n") == "CLAIMS 0\n"
 }
 
 fn expect_goodbye(connection: Str, text: [u8], goodbye: Str) {
@@ -50,6 +50,38 @@ test "of the stations that claim a part at once, one gets it" with scenarios {
     replies = simulate(only: [], () => tasks.map_index(3, i => send("s{i}", "CLAIM bolt\n")))
     expect replies.count(reply => reply.starts_with("SLOT bolt ")) == 1
     expect replies.count(reply => reply == "REFUSED bolt taken\n") == 2
+  })
+}
+
+test "a station's claims outlast its connection, and are listed when it joins" with scenarios {
+  with_server(() => {
+    join("a", 0)
+    join("b", 3)
+    _ = send("a", "CLAIM bolt\nCLAIM nut\nCLAIM clip\nCLAIM seal\nCLAIM cap\n")
+    _ = send("b", "CLAIM hose\n")
+    close("a")
+
+    listing = "CLAIMS 5\nSLOT bolt 0\nSLOT nut 1\nSLOT clip 5\nWAIT seal\nWAIT cap\n"
+    expect send("a", "STATION 0\n") == listing
+    expect send("a", "LIST\n") == listing
+  })
+}
+
+test "a station's new connection replaces its old one" with scenarios {
+  with_server(() => {
+    join("old", 0)
+    join("new", 0)
+    expect_goodbye("old", "", "BYE replaced\n")
+    expect send("new", "CLAIM bolt\n") == "SLOT bolt 0\n"
+  })
+}
+
+test "a command that races with a new connection is in its listing, or isn't done" with scenarios {
+  with_server(() => {
+    join("old", 0)
+    steps = [("new", "STATION 0\n"), ("old", "CLAIM bolt\n")]
+    replies = simulate(only: [], () => tasks.map(steps, ((name, line)) => send(name, line)))
+    expect send("new", "LIST\n") == replies[0]
   })
 }
 

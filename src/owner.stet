@@ -1,22 +1,43 @@
 // The one task that owns the cart, and decides every station's commands in order of arrival.
+import tasks { UnitId }
 import server/mailbox
 import ./cart { Cart }
 import ./layout { Layout, Position }
+import ./outbox { Outboxes }
 import ./protocol { Command }
 import ./rack { Claim }
 
-pub data Request { station: Position, command: Command }
+pub type Action = join | command(Command)
+pub data Request { station: Position, session: UnitId, action: Action }
 
-pub shared port Requests = mailbox.Mailbox<Request, Text>
+// The reply is empty, since whatever a station is told goes to its outbox.
+pub shared port Requests = mailbox.Mailbox<Request, ()>
 
 pub fn run(layout: Layout) {
   var cart = Cart(layout)
-  mailbox.serve(Requests, request => decide(edit cart, request))
+  mailbox.serve(Requests, request => handle(edit cart, request))
 }
 
-fn decide(edit cart: Cart, request: Request) -> Text {
-  match request.command {
-    :submit(part) =>
-      protocol.answer_line(part, cart.submit(Claim { part, station: request.station }))
+fn handle(edit cart: Cart, request: Request) {
+  Request { station, session, action } = request
+  match action {
+    :join => {
+      Outboxes.open(station, session)
+      run_command(edit cart, station, :list)
+    }
+    :command(command) => {
+      // A dismissed session no longer speaks for its station, which wouldn't expect the answer.
+      if Outboxes.is_open_for(station, session) { run_command(edit cart, station, command) }
+    }
+  }
+}
+
+fn run_command(edit cart: Cart, station: Position, command: Command) {
+  match command {
+    :submit(part) => {
+      answer = cart.submit(Claim { part, station })
+      Outboxes.post(station, protocol.answer_line(part, answer))
+    }
+    :list => Outboxes.post(station, protocol.listing(cart.claims_of(station)))
   }
 }

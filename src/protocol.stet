@@ -7,7 +7,7 @@ import ./rack { Part }
 
 pub const max_line_size = 256
 
-pub type Command = submit(Part)
+pub type Command = submit(Part) | list
 
 // Reads a connection's first line, which says which station it is.
 pub fn parse_station(line: [u8], layout: Layout) -> Position? {
@@ -19,6 +19,7 @@ pub fn parse_station(line: [u8], layout: Layout) -> Position? {
 pub fn parse_command(line: [u8]) -> Command? {
   match (try line.utf8()).words().list() {
     ["CLAIM", part] => :submit(try Part.of(part))
+    ["LIST"] => :list
     else => none
   }
 }
@@ -29,4 +30,11 @@ pub fn answer_line(part: Part, answer: Answer) -> Text {
     :wait => "WAIT {part}\n"
     :refused(why) => "REFUSED {part} {why.name}\n"
   }
+}
+
+pub fn listing(claims: [(Part, Answer)]) -> Text {
+  var lines = "CLAIMS {claims.size}\n"
+  for (part, answer) in claims { lines.add(answer_line(part, answer)) }
+
+  lines
 }

@@ -1,8 +1,11 @@
-// Handles one station's connection: it reads each line, and passes it to the cart's owner.
+// Handles one station's connection: it passes each line to the cart's owner, and sends what arrives
+// in the station's outbox.
 import net
+import tasks
 import server/listener
 import server/mailbox
 import ./layout { Layout }
+import ./outbox { Outboxes }
 import ./owner { Request, Requests }
 import ./protocol { max_line_size }
 
@@ -17,21 +20,32 @@ pub fn handle_connection(edit connection: listener.Connection, layout: Layout) {
   connection.mark_idle()
   station = protocol.parse_station(connection.read_line(max_line_size), layout)
     else return connection.send("BYE bad\n")
-  connection.send("READY\n")
+  session = tasks.current_unit()
+  ask_owner(Request { station, session, action: :join })
 
   // A station may have nothing to say for a whole shift. TCP keepalive drops a dead one.
   connection.idle_timeout = forever
   loop {
+    match Outboxes.collect(station, session) {
+      :lines(lines) => connection.send(lines)
+      :dismissed(why) => return connection.send("BYE {why.name}\n")
+    }
+
     connection.mark_idle()
-    command = protocol.parse_command(connection.read_line(max_line_size))
-      else return connection.send("BYE bad\n")
-    connection.send(ask_owner(Request { station, command }))
+    line = connection.read_line_or(
+      max_line_size,
+      outbox.news_for(station),
+      () => Outboxes.has_news(station, session),
+    ) else continue
+
+    command = protocol.parse_command(line) else return connection.send("BYE bad\n")
+    ask_owner(Request { station, session, action: :command(command) })
   }
 }
 
 // The call fails only if the server is stopping. The request may have been carried out, so the
 // connection is reset with no answer.
-fn ask_owner(request: Request) -> Text {
+fn ask_owner(request: Request) {
   mailbox.call(Requests, request) catch _ { fail listener.EndReason.aborted }
 }
 
