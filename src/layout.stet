@@ -1,7 +1,7 @@
 // The shape of the cart. Its slots form a ring, numbered from 0, and stations use the same numbers.
 must not panic
 
-const max_slots = 256
+pub const max_slots = 256
 
 pub type SlotCount = Int where 1 <= it <= max_slots
 pub type Position = Int where 0 <= it < max_slots

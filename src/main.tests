@@ -53,6 +53,63 @@ test "of the stations that claim a part at once, one gets it" with scenarios {
   })
 }
 
+test "a released slot goes to the oldest waiting claim that reaches it" with scenarios {
+  with_server(() => {
+    join("a", 0)
+    join("b", 1)
+    _ = send("a", "CLAIM bolt\nCLAIM nut\nCLAIM clip\n")
+    expect send("b", "CLAIM hose\nCLAIM pin\n") == "SLOT hose 2\nWAIT pin\n"
+    expect send("a", "CLAIM seal\nCLAIM cap\n") == "WAIT seal\nWAIT cap\n"
+
+    // Only station 0 reaches slot 5.
+    expect send("a", "RELEASE clip\n") == "RELEASED clip\nGRANTED seal 5\n"
+    expect receive("b") == ""
+
+    // Both reach slot 0, and pin has waited longer than cap.
+    expect send("a", "RELEASE bolt\n") == "RELEASED bolt\n"
+    expect receive("b") == "GRANTED pin 0\n"
+  })
+}
+
+test "only its own station releases a part, even one that's waiting" with scenarios {
+  with_server(() => {
+    join("a", 0)
+    join("b", 3)
+    _ = send("a", "CLAIM bolt\nCLAIM nut\nCLAIM clip\nCLAIM seal\n")
+    expect send("b", "RELEASE bolt\nRELEASE seal\nRELEASE cap\n")
+      == "REFUSED bolt taken\nREFUSED seal taken\nREFUSED cap unknown\n"
+    expect send("a", "RELEASE seal\nRELEASE bolt\nRELEASE bolt\n")
+      == "RELEASED seal\nRELEASED bolt\nREFUSED bolt unknown\n"
+  })
+}
+
+test "a claim that's served while its station is away is in the listing" with scenarios {
+  with_server(() => {
+    join("a", 0)
+    join("b", 1)
+    _ = send("a", "CLAIM bolt\nCLAIM nut\n")
+    expect send("b", "CLAIM hose\nCLAIM pin\n") == "SLOT hose 2\nWAIT pin\n"
+    close("b")
+
+    expect send("a", "RELEASE nut\n") == "RELEASED nut\n"
+    expect send("b", "STATION 1\n") == "CLAIMS 2\nSLOT pin 1\nSLOT hose 2\n"
+  })
+}
+
+test "a claim that races with a release gets the slot, and hears so in order" with scenarios {
+  with_server(() => {
+    join("a", 0)
+    join("b", 1)
+    _ = send("a", "CLAIM bolt\nCLAIM nut\n")
+    _ = send("b", "CLAIM hose\n")
+
+    steps = [("a", "RELEASE nut\n"), ("b", "CLAIM pin\n")]
+    replies = simulate(only: [], () => tasks.map(steps, ((name, line)) => send(name, line)))
+    heard = replies[1] + receive("b")
+    expect heard == "SLOT pin 1\n" or heard == "WAIT pin\nGRANTED pin 1\n"
+  })
+}
+
 test "a station's claims outlast its connection, and are listed when it joins" with scenarios {
   with_server(() => {
     join("a", 0)

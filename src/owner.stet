@@ -1,11 +1,11 @@
 // The one task that owns the cart, and decides every station's commands in order of arrival.
 import tasks { UnitId }
 import server/mailbox
-import ./cart { Cart }
+import ./cart { Cart, Outcome }
 import ./layout { Layout, Position }
 import ./outbox { Outboxes }
 import ./protocol { Command }
-import ./rack { Claim }
+import ./rack { Claim, Part }
 
 pub type Action = join | command(Command)
 pub data Request { station: Position, session: UnitId, action: Action }
@@ -38,6 +38,15 @@ fn run_command(edit cart: Cart, station: Position, command: Command) {
       answer = cart.submit(Claim { part, station })
       Outboxes.post(station, protocol.answer_line(part, answer))
     }
+    :release(part) => report(station, part, cart.release(station, part))
     :list => Outboxes.post(station, protocol.listing(cart.claims_of(station)))
+  }
+}
+
+fn report(station: Position, part: Part, outcome: Outcome) {
+  Outboxes.post(station, protocol.answer_line(part, outcome.answer))
+  for notice in outcome.notices {
+    (receiver, line) = protocol.notice_line(notice)
+    Outboxes.post(receiver, line)
   }
 }

@@ -1,13 +1,13 @@
 // Reads the lines that stations send, and writes the ones that they get. README.md lists them.
 must not panic
 
-import ./cart { Answer }
+import ./cart { Answer, Notice }
 import ./layout { Layout, Position }
 import ./rack { Part }
 
 pub const max_line_size = 256
 
-pub type Command = submit(Part) | list
+pub type Command = submit(Part) | release(Part) | list
 
 // Reads a connection's first line, which says which station it is.
 pub fn parse_station(line: [u8], layout: Layout) -> Position? {
@@ -19,6 +19,7 @@ pub fn parse_station(line: [u8], layout: Layout) -> Position? {
 pub fn parse_command(line: [u8]) -> Command? {
   match (try line.utf8()).words().list() {
     ["CLAIM", part] => :submit(try Part.of(part))
+    ["RELEASE", part] => :release(try Part.of(part))
     ["LIST"] => :list
     else => none
   }
@@ -28,7 +29,15 @@ pub fn answer_line(part: Part, answer: Answer) -> Text {
   match answer {
     :slot(slot) => "SLOT {part} {slot}\n"
     :wait => "WAIT {part}\n"
+    :released => "RELEASED {part}\n"
     :refused(why) => "REFUSED {part} {why.name}\n"
+  }
+}
+
+// Returns the station to tell, and the line.
+pub fn notice_line(notice: Notice) -> (Position, Text) {
+  match notice {
+    :granted(to, slot) => (to.station, "GRANTED {to.part} {slot}\n")
   }
 }
 

@@ -42,3 +42,9 @@ pub fn Rack.place(edit self, wanted: Claim) -> Position? {
   @slots[slot] = wanted
   slot
 }
+
+pub fn Rack.clear(edit self, slot: Position) {
+  require slot < @slots.size
+
+  @slots[slot] = none
+}
