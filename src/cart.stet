@@ -2,7 +2,7 @@
 must not panic
 
 import ./layout { Layout, Position }
-import ./rack { Claim, Part, Rack }
+import ./rack { Claim, Move, Part, Placement, Rack }
 
 const max_waiting_per_station = 100
 
@@ -14,7 +14,7 @@ pub type Refusal =
 pub type Answer = slot(Position) | wait | released | refused(Refusal)
 
 // What a station is told without asking.
-pub type Notice = granted(to: Claim, slot: Position)
+pub type Notice = granted(to: Claim, slot: Position) | moved(Move)
 
 pub data Outcome { answer: Answer, notices: List<Notice> = [] }
 
@@ -24,55 +24,74 @@ pub type Cart { pub readonly rack: Rack, pub readonly waiting: List<Claim> = [] 
 pub fn Cart.new(layout: Layout) -> Cart { Cart { rack: Rack(layout) } }
 
 // A station may repeat a claim, as when it missed the answer, and is told how the claim stands.
-pub fn Cart.submit(edit self, wanted: Claim) -> Answer {
+// Repeating a waiting claim as urgent marks it so, and it keeps its turn.
+pub fn Cart.submit(edit self, wanted: Claim) -> Outcome {
   if @rack.slot_of(wanted.part) is some(slot) {
-    is_own = @rack.slots[slot]?.station == wanted.station
-    return if is_own { :slot(slot) } else { :refused(:taken) }
+    if @rack.slots[slot]?.station != wanted.station { return refusal(:taken) }
+    return Outcome { answer: :slot(slot) }
   }
 
-  if @waiting.first_where(waiter => waiter.part == wanted.part) is some(waiter) {
-    return if waiter.station == wanted.station { :wait } else { :refused(:taken) }
+  if @waiting.find_where(waiter => waiter.part == wanted.part) is some(at) {
+    if @waiting[at].station != wanted.station { return refusal(:taken) }
+    if not wanted.is_urgent { return Outcome { answer: :wait } }
+    @waiting[at] = wanted
+    return Outcome { answer: :wait, notices: serve_waiting(edit @rack, edit @waiting) }
   }
 
-  if @rack.place(wanted) is some(slot) { return :slot(slot) }
+  // A station with waiting claims has no free slot in reach, so a new claim can pass them only by a
+  // bump. It may pass the normal ones, which couldn't have used that bump.
+  is_behind_urgent = @waiting.any(waiter => waiter.station == wanted.station and waiter.is_urgent)
+  if not is_behind_urgent and @rack.place(wanted) is some(placement) {
+    return Outcome { answer: :slot(placement.slot), notices: bump_notices(placement) }
+  }
+
   if @waiting.count(waiter => waiter.station == wanted.station) >= max_waiting_per_station {
-    return :refused(:full)
+    return refusal(:full)
   }
 
   @waiting.push(wanted)
-  :wait
+  Outcome { answer: :wait }
+}
+
+fn refusal(why: Refusal) -> Outcome { Outcome { answer: :refused(why) } }
+
+fn bump_notices(placement: Placement) -> List<Notice> {
+  if placement.bump is some(move) { [:moved(move)] } else { [] }
 }
 
 // Frees the part's slot, or withdraws its claim if that's still waiting.
 pub fn Cart.release(edit self, station: Position, part: Part) -> Outcome {
   if @rack.slot_of(part) is some(slot) {
-    if @rack.slots[slot]?.station != station { return Outcome { answer: :refused(:taken) } }
+    if @rack.slots[slot]?.station != station { return refusal(:taken) }
     @rack.clear(slot)
   } else {
-    at = @waiting.find_where(waiter => waiter.part == part)
-      else return Outcome { answer: :refused(:unknown) }
-    if @waiting[at].station != station { return Outcome { answer: :refused(:taken) } }
+    at = @waiting.find_where(waiter => waiter.part == part) else return refusal(:unknown)
+    if @waiting[at].station != station { return refusal(:taken) }
     _ = @waiting.remove(at)
   }
 
   Outcome { answer: :released, notices: serve_waiting(edit @rack, edit @waiting) }
 }
 
-// Serves waiting claims until none that's left can be served.
+// Serves waiting claims until none that's left can be served. One free slot may serve several,
+// since an urgent claim that comes to the front of its station's line may bump.
 fn serve_waiting(edit rack: Rack, edit waiting: List<Claim>) -> List<Notice> {
   var notices = List<Notice>()
-  while serve_oldest(edit rack, edit waiting) is some(notice) { notices.push(notice) }
+  while serve_oldest(edit rack, edit waiting) is some((served, placement)) {
+    notices.append(bump_notices(placement))
+    notices.push(:granted(served, placement.slot))
+  }
 
   notices
 }
 
 // Serves the oldest claim that can have a slot, among those that are first at their station.
-fn serve_oldest(edit rack: Rack, edit waiting: List<Claim>) -> Notice? {
+fn serve_oldest(edit rack: Rack, edit waiting: List<Claim>) -> (Claim, Placement)? {
   var has_had_turn = [false; layout.max_slots]
   for at in 0..waiting.size {
     station = waiting[at].station
     if has_had_turn[station] { continue }
-    if rack.place(waiting[at]) is some(slot) { return :granted(waiting.remove(at), slot) }
+    if rack.place(waiting[at]) is some(placement) { return (waiting.remove(at), placement) }
     has_had_turn[station] = true
   }
 

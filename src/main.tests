@@ -110,6 +110,61 @@ test "a claim that races with a release gets the slot, and hears so in order" wi
   })
 }
 
+// Fills slots 0, 1 and 2, which are all that station 1 reaches. Station 2's hose is in slot 2, and
+// could move to slot 3.
+fn crowd_station_one() {
+  join("a", 1)
+  join("b", 2)
+  expect send("b", "CLAIM hose\n") == "SLOT hose 2\n"
+  expect send("a", "CLAIM bolt\nCLAIM nut\n") == "SLOT bolt 1\nSLOT nut 0\n"
+}
+
+test "an urgent claim bumps a part that can move, and a normal claim doesn't" with scenarios {
+  with_server(() => {
+    crowd_station_one()
+    expect send("a", "CLAIM clip\n") == "WAIT clip\n"
+    expect receive("b") == ""
+
+    expect send("a", "CLAIM seal URGENT\n") == "SLOT seal 2\n"
+    expect receive("b") == "MOVED hose 2 3\n"
+    expect send("b", "LIST\n") == "CLAIMS 1\nSLOT hose 3\n"
+  })
+}
+
+test "an urgent claim waits while no part can move, and bumps once one can" with scenarios {
+  with_server(() => {
+    crowd_station_one()
+    expect send("b", "CLAIM pin\n") == "SLOT pin 3\n"
+    expect send("a", "CLAIM seal URGENT\n") == "WAIT seal\n"
+
+    expect send("b", "RELEASE pin\n") == "RELEASED pin\nMOVED hose 2 3\n"
+    expect receive("a") == "GRANTED seal 2\n"
+  })
+}
+
+test "a waiting claim can be marked urgent, and keeps its turn" with scenarios {
+  with_server(() => {
+    crowd_station_one()
+    _ = send("a", "CLAIM clip\nCLAIM seal\n")
+    expect send("a", "CLAIM seal URGENT\nCLAIM cap URGENT\n") == "WAIT seal\nWAIT cap\n"
+    expect receive("b") == ""
+
+    expect send("a", "RELEASE clip\n") == "RELEASED clip\nGRANTED seal 2\n"
+    expect receive("b") == "MOVED hose 2 3\n"
+  })
+}
+
+test "a bump and a claim that race for the last free slot don't both get it" with scenarios {
+  with_server(() => {
+    crowd_station_one()
+    steps = [("a", "CLAIM seal URGENT\n"), ("b", "CLAIM pin\n")]
+    replies = simulate(only: [], () => tasks.map(steps, ((name, line)) => send(name, line)))
+    heard = (replies[0] + receive("a"), replies[1] + receive("b"))
+    expect heard == ("SLOT seal 2\n", "MOVED hose 2 3\nWAIT pin\n")
+      or heard == ("WAIT seal\n", "SLOT pin 3\n")
+  })
+}
+
 test "a station's claims outlast its connection, and are listed when it joins" with scenarios {
   with_server(() => {
     join("a", 0)

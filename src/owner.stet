@@ -34,10 +34,8 @@ fn handle(edit cart: Cart, request: Request) {
 
 fn run_command(edit cart: Cart, station: Position, command: Command) {
   match command {
-    :submit(part) => {
-      answer = cart.submit(Claim { part, station })
-      Outboxes.post(station, protocol.answer_line(part, answer))
-    }
+    :submit(part, is_urgent) =>
+      report(station, part, cart.submit(Claim { part, station, is_urgent }))
     :release(part) => report(station, part, cart.release(station, part))
     :list => Outboxes.post(station, protocol.listing(cart.claims_of(station)))
   }

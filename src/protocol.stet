@@ -7,7 +7,7 @@ import ./rack { Part }
 
 pub const max_line_size = 256
 
-pub type Command = submit(Part) | release(Part) | list
+pub type Command = submit(part: Part, is_urgent: Bool) | release(Part) | list
 
 // Reads a connection's first line, which says which station it is.
 pub fn parse_station(line: [u8], layout: Layout) -> Position? {
@@ -18,7 +18,8 @@ pub fn parse_station(line: [u8], layout: Layout) -> Position? {
 
 pub fn parse_command(line: [u8]) -> Command? {
   match (try line.utf8()).words().list() {
-    ["CLAIM", part] => :submit(try Part.of(part))
+    ["CLAIM", part] => :submit(try Part.of(part), false)
+    ["CLAIM", part, "URGENT"] => :submit(try Part.of(part), true)
     ["RELEASE", part] => :release(try Part.of(part))
     ["LIST"] => :list
     else => none
@@ -38,6 +39,7 @@ pub fn answer_line(part: Part, answer: Answer) -> Text {
 pub fn notice_line(notice: Notice) -> (Position, Text) {
   match notice {
     :granted(to, slot) => (to.station, "GRANTED {to.part} {slot}\n")
+    :moved(move) => (move.held.station, "MOVED {move.held.part} {move.from} {move.to}\n")
   }
 }
 

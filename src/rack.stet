@@ -8,7 +8,11 @@ const max_part_size = 64
 // Other clients' lines can't be forged with a name, since it has no space or control character.
 pub type Part = Text where 1 <= it.size <= max_part_size and it.bytes.all(byte => byte is '!'..='~')
 
-pub data Claim { part: Part, station: Position }
+pub data Claim { part: Part, station: Position, is_urgent: Bool = false }
+
+// `held` was in the slot `from`, and is now in `to`.
+pub data Move { held: Claim, from: Position, to: Position }
+pub data Placement { slot: Position, bump: Move? = none }
 
 pub type Rack { pub readonly layout: Layout, pub readonly slots: List<Claim?> }
   where slots.size == layout.slot_count
@@ -36,11 +40,33 @@ fn nearest_in_reach(layout: Layout, station: Position, slots: [Position]) -> Pos
   if layout.reaches(station, nearest) { nearest } else { none }
 }
 
-// Gives the part a slot, if there's one for it.
-pub fn Rack.place(edit self, wanted: Claim) -> Position? {
-  slot = try nearest_in_reach(@layout, wanted.station, @free_slots())
-  @slots[slot] = wanted
-  slot
+// Of the parts in the station's reach that have a free slot to go to, picks the nearest.
+fn Rack.find_bump(self, station: Position, free: [Position]) -> Move? {
+  var moves = List<Move>()
+  for from, content in @slots {
+    if content is some(held)
+        and @layout.reaches(station, from)
+        and nearest_in_reach(@layout, held.station, free) is some(to) {
+      moves.push(Move { held, from, to })
+    }
+  }
+
+  moves.min_by(move => @layout.distance(station, move.from))
+}
+
+// Gives the part a free slot. If there's none in reach, an urgent claim tries to bump.
+pub fn Rack.place(edit self, wanted: Claim) -> Placement? {
+  free = @free_slots()
+  if nearest_in_reach(@layout, wanted.station, free) is some(slot) {
+    @slots[slot] = wanted
+    return Placement { slot }
+  }
+
+  if not wanted.is_urgent { return none }
+  move = try @find_bump(wanted.station, free)
+  @slots[move.to] = move.held
+  @slots[move.from] = wanted
+  Placement { slot: move.from, bump: move }
 }
 
 pub fn Rack.clear(edit self, slot: Position) {
