@@ -1,0 +1,141 @@
+// Compares the cart with a slow, plain model, which is written from SPEC.md and NOTES.md and calls
+// none of the cart's code.
+import random
+import ./cart { Cart, Notice, Outcome }
+import ./layout { Layout, Position }
+import ./rack { Claim, Move, Part }
+
+data Entry { wanted: Claim, slot: Position? = none }
+
+// `entries` has every claim, oldest first, whether or not it has a slot.
+data Model { size: Int, reach: Int, entries: List<Entry> = [] }
+
+// The slots that a station reaches, found by stepping outward. Some may be listed twice.
+fn Model.around(self, station: Position) -> List<Position> {
+  var slots = List<Position>()
+  for step in 0..=@reach {
+    pair = [(station - step).floor_mod(@size), (station + step).floor_mod(@size)]
+    for slot in pair.sorted() { slots.push(slot) }
+  }
+
+  slots
+}
+
+fn Model.holder(self, slot: Position) -> Int? { @entries.find_where(entry => entry.slot == slot) }
+
+fn Model.free_slot(self, station: Position) -> Position? {
+  @around(station).first_where(slot => @holder(slot) is none)
+}
+
+// The station's claims that arrived before entry `at`, and are still waiting.
+fn Model.ahead_of(self, at: Int) -> List<Entry> {
+  station = @entries[at].wanted.station
+  @entries[..at].filter(entry => entry.slot is none and entry.wanted.station == station)
+}
+
+fn Model.seat(edit self, at: Int, edit notices: List<Notice>) -> Position? {
+  wanted = @entries[at].wanted
+  if @free_slot(wanted.station) is some(slot) {
+    @entries[at].slot = slot
+    return slot
+  }
+
+  if not wanted.is_urgent { return none }
+  for from in @around(wanted.station) {
+    other = @holder(from) else panic("no slot in reach is free")
+    held = @entries[other].wanted
+    to = @free_slot(held.station) else continue
+    @entries[other].slot = to
+    @entries[at].slot = from
+    notices.push(:moved(Move { held, from, to }))
+    return from
+  }
+
+  none
+}
+
+fn Model.settle(edit self) -> List<Notice> {
+  var notices = List<Notice>(), at = 0
+  while at < @entries.size {
+    is_next = @entries[at].slot is none and @ahead_of(at).is_empty()
+    if is_next and @seat(at, edit notices) is some(slot) {
+      notices.push(:granted(@entries[at].wanted, slot))
+      at = 0
+    } else {
+      at += 1
+    }
+  }
+
+  notices
+}
+
+// Unlike the cart, this settles after a new claim too, which shows that there's never a need to.
+fn Model.submit(edit self, wanted: Claim) -> Outcome {
+  if @entries.find_where(entry => entry.wanted.part == wanted.part) is some(at) {
+    if @entries[at].wanted.station != wanted.station { return Outcome { answer: :refused(:taken) } }
+    if @entries[at].slot is some(slot) { return Outcome { answer: :slot(slot) } }
+    if wanted.is_urgent { @entries[at].wanted.is_urgent = true }
+    return Outcome { answer: :wait, notices: @settle() }
+  }
+
+  newest = @entries.size
+  @entries.push(Entry { wanted })
+  var notices = List<Notice>()
+  may_pass = @ahead_of(newest).all(entry => wanted.is_urgent and not entry.wanted.is_urgent)
+  if may_pass and @seat(newest, edit notices) is some(slot) {
+    return Outcome { answer: :slot(slot), notices: notices + @settle() }
+  }
+
+  Outcome { answer: :wait, notices: @settle() }
+}
+
+fn Model.release(edit self, station: Position, part: Part) -> Outcome {
+  at = @entries.find_where(entry => entry.wanted.part == part)
+    else return Outcome { answer: :refused(:unknown) }
+  if @entries[at].wanted.station != station { return Outcome { answer: :refused(:taken) } }
+  _ = @entries.remove(at)
+  Outcome { answer: :released, notices: @settle() }
+}
+
+// Takes 300 random steps in both, and returns the number of bumps. There are twice as many parts as
+// slots, so the cart is often nearly full.
+fn compare(size: Int, reach: Int, seed: u64) -> Int {
+  var cart = Cart(Layout { slot_count: size, reach }), model = Model { size, reach }
+  var rng = random.new(seed), bumps = 0
+  for _ in 0..300 {
+    part: Part = "p{rng.below(2 * size)}"
+    owner = model.entries.first_where(entry => entry.wanted.part == part)?.wanted.station
+    station: Position = if owner is some(own) and rng.below(8) > 0 { own } else { rng.below(size) }
+    wanted = Claim { part, station, is_urgent: rng.below(3) == 0 }
+    (actual, expected) = if rng.below(2) == 0 {
+      (cart.submit(wanted), model.submit(wanted))
+    } else {
+      (cart.release(station, part), model.release(station, part))
+    }
+
+    expect actual == expected
+    expect cart.waiting
+      == model.entries.filter(entry => entry.slot is none).map(entry => entry.wanted)
+    for slot, content in cart.rack.slots {
+      expect content == model.holder(slot).map(at => model.entries[at].wanted)
+    }
+
+    bumps += actual.notices.count(notice => notice is :moved(_))
+  }
+
+  bumps
+}
+
+type SmallSize = Int where 1 <= it <= 12
+type SmallReach = Int where 0 <= it <= 3
+
+test "the cart agrees with the model" (size: SmallSize, reach: SmallReach, seed: u64) {
+  _ = compare(size, reach, seed)
+}
+
+test "the random steps lead to plenty of bumps" {
+  var bumps = 0
+  for seed in 0..20 { bumps += compare(8, 1, u64(seed)) }
+
+  expect bumps >= 50
+}
