@@ -20,12 +20,24 @@ pub data Outcome { answer: Answer, notices: List<Notice> = [] }
 
 // `waiting` has the claims of all stations, oldest first.
 pub type Cart { pub readonly rack: Rack, pub readonly waiting: List<Claim> = [] }
+  // A part has only one claim, so serving a waiting one can't give it a second slot.
+  claim can_wait(@rack, @waiting)
+  // Nobody waits while a slot within their reach is free.
+  claim every waiter in @waiting { not @rack.has_room_for(waiter.station) }
+
+spec fn can_wait(rack: Rack, waiting: [Claim]) -> Bool {
+  waiting.all_distinct(waiter => waiter.part) and every waiter in waiting {
+    rack.layout.has(waiter.station) and not rack.holds(waiter.part)
+  }
+}
 
 pub fn Cart.new(layout: Layout) -> Cart { Cart { rack: Rack(layout) } }
 
 // A station may repeat a claim, as when it missed the answer, and is told how the claim stands.
 // Repeating a waiting claim as urgent marks it so, and it keeps its turn.
 pub fn Cart.submit(edit self, wanted: Claim) -> Outcome {
+  require @rack.layout.has(wanted.station)
+
   if @rack.slot_of(wanted.part) is some(slot) {
     if @rack.slots[slot]?.station != wanted.station { return refusal(:taken) }
     return Outcome { answer: :slot(slot) }
@@ -76,8 +88,14 @@ pub fn Cart.release(edit self, station: Position, part: Part) -> Outcome {
 // Serves waiting claims until none that's left can be served. One free slot may serve several,
 // since an urgent claim that comes to the front of its station's line may bump.
 fn serve_waiting(edit rack: Rack, edit waiting: List<Claim>) -> List<Notice> {
+  proved require can_wait(rack, waiting)
+  claim can_wait(rack, waiting) and rack.layout == old rack.layout
+  claim every waiter in waiting { not rack.has_room_for(waiter.station) }
+
   var notices = List<Notice>()
   while serve_oldest(edit rack, edit waiting) is some((served, placement)) {
+    invariant can_wait(rack, waiting) and rack.layout == old rack.layout
+
     notices.append(bump_notices(placement))
     notices.push(:granted(served, placement.slot))
   }
@@ -87,8 +105,20 @@ fn serve_waiting(edit rack: Rack, edit waiting: List<Claim>) -> List<Notice> {
 
 // Serves the oldest claim that can have a slot, among those that are first at their station.
 fn serve_oldest(edit rack: Rack, edit waiting: List<Claim>) -> (Claim, Placement)? {
+  proved require can_wait(rack, waiting)
+  claim can_wait(rack, waiting) and rack.layout == old rack.layout
+  claim if result is none {
+    every waiter in waiting { not rack.has_room_for(waiter.station) }
+  }
+
   var has_had_turn = [false; layout.max_slots]
   for at in 0..waiting.size {
+    invariant waiting == old waiting and rack == old rack
+    invariant every i in 0..at { has_had_turn[waiting[i].station] }
+    invariant every other in 0..layout.max_slots {
+      if has_had_turn[other] { not rack.has_room_for(other) }
+    }
+
     station = waiting[at].station
     if has_had_turn[station] { continue }
     if rack.place(waiting[at]) is some(placement) { return (waiting.remove(at), placement) }

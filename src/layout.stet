@@ -17,5 +17,12 @@ pub fn Layout.distance(self, a: Position, b: Position) -> Int {
 }
 
 pub fn Layout.reaches(self, station: Position, slot: Position) -> Bool {
+  // The slot is at most `reach` steps ahead of the station, or behind it, going round the cart.
+  claim if @has(station) and @has(slot) {
+    result
+      == ((slot - station).floor_mod(@slot_count) <= @reach
+        or (station - slot).floor_mod(@slot_count) <= @reach)
+  }
+
   @distance(station, slot) <= @reach
 }

@@ -16,16 +16,50 @@ pub data Placement { slot: Position, bump: Move? = none }
 
 pub type Rack { pub readonly layout: Layout, pub readonly slots: List<Claim?> }
   where slots.size == layout.slot_count
+  // No part holds more than one slot. That no slot holds two parts is in the type of `slots`.
+  claim every i in 0..@slots.size {
+    every j in 0..@slots.size {
+      if @slots[i] is some(a) and @slots[j] is some(b) and a.part == b.part { i == j }
+    }
+  }
+  // A part is only ever in a slot that its station reaches.
+  claim every slot, content in @slots {
+    if content is some(held) {
+      @layout.has(held.station) and @layout.reaches(held.station, slot)
+    }
+  }
+
+pub spec fn Rack.holds(self, part: Part) -> Bool {
+  any content in @slots { content is some(held) and held.part == part }
+}
+
+pub spec fn Rack.has_room_for(self, station: Position) -> Bool {
+  any slot in 0..@slots.size { @slots[slot] is none and @layout.reaches(station, slot) }
+}
+
+pub spec fn Rack.can_bump_for(self, station: Position) -> Bool {
+  any slot in 0..@slots.size {
+    @slots[slot] is some(held) and @layout.reaches(station, slot) and @has_room_for(held.station)
+  }
+}
 
 pub fn Rack.new(layout: Layout) -> Rack {
   Rack { layout, slots: List.filled_by(layout.slot_count, _ => none) }
 }
 
 pub fn Rack.slot_of(self, part: Part) -> Position? {
+  claim (result is not none) == @holds(part)
+  claim if result is some(slot) { slot < @slots.size and @slots[slot]?.part == part }
+
   @slots.find_where(slot => slot is some(held) and held.part == part)
 }
 
 fn Rack.free_slots(self) -> List<Position> {
+  claim every slot in result { slot < @slots.size and @slots[slot] is none }
+  claim every slot in 0..@slots.size {
+    if @slots[slot] is none { result.has(slot) }
+  }
+
   var free = List<Position>()
   for slot, held in @slots {
     if held is none { free.push(slot) }
@@ -36,12 +70,33 @@ fn Rack.free_slots(self) -> List<Position> {
 
 // The one of `slots` that's nearest to the station, or the first on a tie, if it's within reach.
 fn nearest_in_reach(layout: Layout, station: Position, slots: [Position]) -> Position? {
+  claim if result is some(slot) { slots.has(slot) and layout.reaches(station, slot) }
+  claim if result is none {
+    every slot in slots { not layout.reaches(station, slot) }
+  }
+
   nearest = try slots.min_by(slot => layout.distance(station, slot))
   if layout.reaches(station, nearest) { nearest } else { none }
 }
 
 // Of the parts in the station's reach that have a free slot to go to, picks the nearest.
 fn Rack.find_bump(self, station: Position, free: [Position]) -> Move? {
+  claim if result is some(move) {
+    move.from < @slots.size
+      and @slots[move.from] == move.held
+      and @layout.reaches(station, move.from)
+      and free.has(move.to)
+      and @layout.reaches(move.held.station, move.to)
+  }
+
+  claim if result is none {
+    every from, content in @slots {
+      if content is some(held) and @layout.reaches(station, from) {
+        every to in free { not @layout.reaches(held.station, to) }
+      }
+    }
+  }
+
   var moves = List<Move>()
   for from, content in @slots {
     if content is some(held)
@@ -56,6 +111,33 @@ fn Rack.find_bump(self, station: Position, free: [Position]) -> Move? {
 
 // Gives the part a free slot. If there's none in reach, an urgent claim tries to bump.
 pub fn Rack.place(edit self, wanted: Claim) -> Placement? {
+  proved require @layout.has(wanted.station) and not @holds(wanted.part)
+  spec before = old self
+  spec has_room = before.has_room_for(wanted.station)
+  claim @layout == before.layout
+  claim (result is not none)
+    == (has_room or (wanted.is_urgent and before.can_bump_for(wanted.station)))
+  claim if result is none { @slots == before.slots }
+
+  // Without a bump, the part takes a free slot, and nothing else changes.
+  claim if result is some(placed) and placed.bump is none {
+    placed.slot < @slots.size
+      and before.slots[placed.slot] is none
+      and @slots == before.slots.with_item_at(placed.slot, wanted)
+  }
+
+  // Only an urgent claim bumps, as a last resort, and the bumped part goes to a free slot with it.
+  claim if result is some(placed) and placed.bump is some(move) {
+    wanted.is_urgent
+      and not has_room
+      and move.from == placed.slot
+      and move.from < @slots.size
+      and move.to < @slots.size
+      and before.slots[move.from] == move.held
+      and before.slots[move.to] is none
+      and @slots == before.slots.with_item_at(move.to, move.held).with_item_at(move.from, wanted)
+  }
+
   free = @free_slots()
   if nearest_in_reach(@layout, wanted.station, free) is some(slot) {
     @slots[slot] = wanted
@@ -71,6 +153,7 @@ pub fn Rack.place(edit self, wanted: Claim) -> Placement? {
 
 pub fn Rack.clear(edit self, slot: Position) {
   require slot < @slots.size
+  claim @layout == old @layout and @slots == (old @slots).with_item_at(slot, none)
 
   @slots[slot] = none
 }
