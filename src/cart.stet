@@ -31,12 +31,31 @@ spec fn can_wait(rack: Rack, waiting: [Claim]) -> Bool {
   }
 }
 
+// Every part that had a slot still has it, or else there's a notice that it was moved from there
+// and it has another. That leaves out the part that was released, if any.
+spec fn keeps_parts(before: Rack, after: Rack, notices: [Notice], released: Part?) -> Bool {
+  after.slots.size == before.slots.size and every slot, content in before.slots {
+    if content is some(held) and held.part != released {
+      after.slots[slot] == content
+        or (after.slots.has(content) and any notice in notices {
+          notice is :moved(move) and move.held == held and move.from == slot
+        })
+    }
+  }
+}
+
+spec fn has_no_move(notices: [Notice]) -> Bool {
+  every notice in notices { notice is not :moved(_) }
+}
+
 pub fn Cart.new(layout: Layout) -> Cart { Cart { rack: Rack(layout) } }
 
 // A station may repeat a claim, as when it missed the answer, and is told how the claim stands.
 // Repeating a waiting claim as urgent marks it so, and it keeps its turn.
 pub fn Cart.submit(edit self, wanted: Claim) -> Outcome {
   require @rack.layout.has(wanted.station)
+  claim keeps_parts(old @rack, @rack, result.notices, released: none)
+  claim if not wanted.is_urgent { result.notices.is_empty() }
 
   if @rack.slot_of(wanted.part) is some(slot) {
     if @rack.slots[slot]?.station != wanted.station { return refusal(:taken) }
@@ -73,6 +92,9 @@ fn bump_notices(placement: Placement) -> List<Notice> {
 
 // Frees the part's slot, or withdraws its claim if that's still waiting.
 pub fn Cart.release(edit self, station: Position, part: Part) -> Outcome {
+  claim keeps_parts(old @rack, @rack, result.notices, released: part)
+  claim if (old @waiting).all(waiter => not waiter.is_urgent) { has_no_move(result.notices) }
+
   if @rack.slot_of(part) is some(slot) {
     if @rack.slots[slot]?.station != station { return refusal(:taken) }
     @rack.clear(slot)
@@ -91,16 +113,21 @@ fn serve_waiting(edit rack: Rack, edit waiting: List<Claim>) -> List<Notice> {
   proved require can_wait(rack, waiting)
   claim can_wait(rack, waiting) and rack.layout == old rack.layout
   claim every waiter in waiting { not rack.has_room_for(waiter.station) }
+  claim keeps_parts(old rack, rack, result, released: none)
+  claim if (old waiting).all(waiter => not waiter.is_urgent) { has_no_move(result) }
 
   var notices = List<Notice>()
-  while serve_oldest(edit rack, edit waiting) is some((served, placement)) {
+  loop {
     invariant can_wait(rack, waiting) and rack.layout == old rack.layout
+    invariant keeps_parts(old rack, rack, notices, released: none)
+    invariant if (old waiting).all(waiter => not waiter.is_urgent) {
+      has_no_move(notices) and waiting.all(waiter => not waiter.is_urgent)
+    }
 
+    (served, placement) = serve_oldest(edit rack, edit waiting) else return notices
     notices.append(bump_notices(placement))
     notices.push(:granted(served, placement.slot))
   }
-
-  notices
 }
 
 // Serves the oldest claim that can have a slot, among those that are first at their station.
@@ -108,7 +135,17 @@ fn serve_oldest(edit rack: Rack, edit waiting: List<Claim>) -> (Claim, Placement
   proved require can_wait(rack, waiting)
   claim can_wait(rack, waiting) and rack.layout == old rack.layout
   claim if result is none {
-    every waiter in waiting { not rack.has_room_for(waiter.station) }
+    waiting == old waiting
+      and rack == old rack
+      and every waiter in waiting { not rack.has_room_for(waiter.station) }
+  }
+
+  claim if result is some((served, placement)) {
+    rack.follows_from(old rack, served, placement) and any at in 0..(old waiting).size {
+      (old waiting)[at] == served
+        and waiting == (old waiting).without(at)
+        and every i in 0..at { (old waiting)[i].station != served.station }
+    }
   }
 
   var has_had_turn = [false; layout.max_slots]

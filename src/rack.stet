@@ -43,6 +43,23 @@ pub spec fn Rack.can_bump_for(self, station: Position) -> Bool {
   }
 }
 
+// Whether this rack is `before` with `wanted` placed in it, and nothing else changed. Only an
+// urgent claim bumps, and then the bumped part goes to a slot that was free.
+pub spec fn Rack.follows_from(self, before: Rack, wanted: Claim, placement: Placement) -> Bool {
+  slot = placement.slot
+  slot < before.slots.size
+    and if placement.bump is some(move) {
+      wanted.is_urgent
+        and move.from == slot
+        and before.slots[slot] == move.held
+        and move.to < before.slots.size
+        and before.slots[move.to] is none
+        and @slots == before.slots.with_item_at(move.to, move.held).with_item_at(slot, wanted)
+    } else {
+      before.slots[slot] is none and @slots == before.slots.with_item_at(slot, wanted)
+    }
+}
+
 pub fn Rack.new(layout: Layout) -> Rack {
   Rack { layout, slots: List.filled_by(layout.slot_count, _ => none) }
 }
@@ -118,24 +135,8 @@ pub fn Rack.place(edit self, wanted: Claim) -> Placement? {
   claim (result is not none)
     == (has_room or (wanted.is_urgent and before.can_bump_for(wanted.station)))
   claim if result is none { @slots == before.slots }
-
-  // Without a bump, the part takes a free slot, and nothing else changes.
-  claim if result is some(placed) and placed.bump is none {
-    placed.slot < @slots.size
-      and before.slots[placed.slot] is none
-      and @slots == before.slots.with_item_at(placed.slot, wanted)
-  }
-
-  // Only an urgent claim bumps, as a last resort, and the bumped part goes to a free slot with it.
-  claim if result is some(placed) and placed.bump is some(move) {
-    wanted.is_urgent
-      and not has_room
-      and move.from == placed.slot
-      and move.from < @slots.size
-      and move.to < @slots.size
-      and before.slots[move.from] == move.held
-      and before.slots[move.to] is none
-      and @slots == before.slots.with_item_at(move.to, move.held).with_item_at(move.from, wanted)
+  claim if result is some(placement) {
+    @follows_from(before, wanted, placement) and (placement.bump is none) == has_room
   }
 
   free = @free_slots()
