@@ -48,6 +48,41 @@ spec fn has_no_move(notices: [Notice]) -> Bool {
   every notice in notices { notice is not :moved(_) }
 }
 
+spec fn has_part(waiting: [Claim], part: Part) -> Bool {
+  any waiter in waiting { waiter.part == part }
+}
+
+// If a claim is still waiting, its station's later claims are still waiting behind it.
+spec fn keeps_order(before: [Claim], after: [Claim], released: Part?) -> Bool {
+  every i in 0..before.size {
+    every j in i + 1..before.size {
+      if before[i].station == before[j].station and before[j].part != released {
+        every at in 0..after.size {
+          if after[at].part == before[i].part {
+            any later in at + 1..after.size { after[later].part == before[j].part }
+          }
+        }
+      }
+    }
+  }
+}
+
+// Every claim that was waiting still is, or else its part has a slot and a notice says so.
+spec fn keeps_claims(
+  before: [Claim],
+  after: [Claim],
+  rack: Rack,
+  notices: [Notice],
+  released: Part?,
+) -> Bool {
+  every waiter in before {
+    waiter.part == released
+      or has_part(after, waiter.part)
+      or (rack.holds(waiter.part)
+        and any notice in notices { notice is :granted(to, _) and to.part == waiter.part })
+  }
+}
+
 pub fn Cart.new(layout: Layout) -> Cart { Cart { rack: Rack(layout) } }
 
 // A station may repeat a claim, as when it missed the answer, and is told how the claim stands.
@@ -55,7 +90,28 @@ pub fn Cart.new(layout: Layout) -> Cart { Cart { rack: Rack(layout) } }
 pub fn Cart.submit(edit self, wanted: Claim) -> Outcome {
   require @rack.layout.has(wanted.station)
   claim keeps_parts(old @rack, @rack, result.notices, released: none)
+  claim keeps_claims(old @waiting, @waiting, @rack, result.notices, released: none)
+  claim keeps_order(old @waiting, @waiting, released: none)
   claim if not wanted.is_urgent { result.notices.is_empty() }
+  claim if result.answer is :refused(_) { self == old self }
+  claim if result.answer is :slot(slot) {
+    slot < @rack.slots.size
+      and @rack.slots[slot] is some(held)
+      and held.part == wanted.part
+      and held.station == wanted.station
+  }
+
+  // A new claim gets a slot if one in reach is free, and if it waits, it's last in line.
+  spec is_new = not (old @rack).holds(wanted.part) and not has_part(old @waiting, wanted.part)
+  claim if is_new and (old @rack).has_room_for(wanted.station) { result.answer is :slot(_) }
+  claim if is_new and result.answer is :wait { @waiting == old @waiting + [wanted] }
+
+  // It passes one of its station's waiting claims only if it's urgent and that one isn't.
+  claim if is_new and result.answer is :slot(_) {
+    every waiter in old @waiting {
+      if waiter.station == wanted.station { wanted.is_urgent and not waiter.is_urgent }
+    }
+  }
 
   if @rack.slot_of(wanted.part) is some(slot) {
     if @rack.slots[slot]?.station != wanted.station { return refusal(:taken) }
@@ -93,7 +149,20 @@ fn bump_notices(placement: Placement) -> List<Notice> {
 // Frees the part's slot, or withdraws its claim if that's still waiting.
 pub fn Cart.release(edit self, station: Position, part: Part) -> Outcome {
   claim keeps_parts(old @rack, @rack, result.notices, released: part)
+  claim keeps_claims(old @waiting, @waiting, @rack, result.notices, released: part)
+  claim keeps_order(old @waiting, @waiting, released: part)
   claim if (old @waiting).all(waiter => not waiter.is_urgent) { has_no_move(result.notices) }
+
+  // Only the station that claimed a part can release it.
+  spec is_own = (old @waiting).any(waiter => waiter.part == part and waiter.station == station)
+    or (old @rack.slots).any(
+      content => content is some(held) and held.part == part and held.station == station
+    )
+  claim if is_own {
+    result.answer is :released
+  } else {
+    result.answer is :refused(_) and self == old self
+  }
 
   if @rack.slot_of(part) is some(slot) {
     if @rack.slots[slot]?.station != station { return refusal(:taken) }
@@ -104,7 +173,18 @@ pub fn Cart.release(edit self, station: Position, part: Part) -> Outcome {
     _ = @waiting.remove(at)
   }
 
-  Outcome { answer: :released, notices: serve_waiting(edit @rack, edit @waiting) }
+  spec unserved = @waiting
+  prove keeps_order(old @waiting, unserved, released: part)
+  notices = serve_waiting(edit @rack, edit @waiting)
+  proof order_carries_over(old @waiting, unserved, @waiting, part)
+  Outcome { answer: :released, notices }
+}
+
+proof fn order_carries_over(first: [Claim], second: [Claim], third: [Claim], released: Part) {
+  require first.all_distinct(waiter => waiter.part)
+  require every waiter in second { first.has(waiter) }, every waiter in third { second.has(waiter) }
+  require keeps_order(first, second, released), keeps_order(second, third, none)
+  claim keeps_order(first, third, released)
 }
 
 // Serves waiting claims until none that's left can be served. One free slot may serve several,
@@ -114,12 +194,18 @@ fn serve_waiting(edit rack: Rack, edit waiting: List<Claim>) -> List<Notice> {
   claim can_wait(rack, waiting) and rack.layout == old rack.layout
   claim every waiter in waiting { not rack.has_room_for(waiter.station) }
   claim keeps_parts(old rack, rack, result, released: none)
+  claim keeps_claims(old waiting, waiting, rack, result, released: none)
+  claim keeps_order(old waiting, waiting, released: none)
+  claim every waiter in waiting { (old waiting).has(waiter) }
   claim if (old waiting).all(waiter => not waiter.is_urgent) { has_no_move(result) }
 
   var notices = List<Notice>()
   loop {
     invariant can_wait(rack, waiting) and rack.layout == old rack.layout
     invariant keeps_parts(old rack, rack, notices, released: none)
+    invariant keeps_claims(old waiting, waiting, rack, notices, released: none)
+    invariant keeps_order(old waiting, waiting, released: none)
+    invariant every waiter in waiting { (old waiting).has(waiter) }
     invariant if (old waiting).all(waiter => not waiter.is_urgent) {
       has_no_move(notices) and waiting.all(waiter => not waiter.is_urgent)
     }
