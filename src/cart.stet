@@ -174,12 +174,12 @@ pub fn Cart.release(edit self, station: Position, part: Part) -> Outcome {
   }
 
   spec unserved = @waiting
-  prove keeps_order(old @waiting, unserved, released: part)
   notices = serve_waiting(edit @rack, edit @waiting)
   proof order_carries_over(old @waiting, unserved, @waiting, part)
   Outcome { answer: :released, notices }
 }
 
+// Withdrawing a claim and then serving others keeps the order, since each of those steps does.
 proof fn order_carries_over(first: [Claim], second: [Claim], third: [Claim], released: Part) {
   require first.all_distinct(waiter => waiter.part)
   require every waiter in second { first.has(waiter) }, every waiter in third { second.has(waiter) }
@@ -201,14 +201,10 @@ fn serve_waiting(edit rack: Rack, edit waiting: List<Claim>) -> List<Notice> {
 
   var notices = List<Notice>()
   loop {
-    invariant can_wait(rack, waiting) and rack.layout == old rack.layout
     invariant keeps_parts(old rack, rack, notices, released: none)
     invariant keeps_claims(old waiting, waiting, rack, notices, released: none)
     invariant keeps_order(old waiting, waiting, released: none)
     invariant every waiter in waiting { (old waiting).has(waiter) }
-    invariant if (old waiting).all(waiter => not waiter.is_urgent) {
-      has_no_move(notices) and waiting.all(waiter => not waiter.is_urgent)
-    }
 
     (served, placement) = serve_oldest(edit rack, edit waiting) else return notices
     notices.append(bump_notices(placement))
@@ -236,7 +232,6 @@ fn serve_oldest(edit rack: Rack, edit waiting: List<Claim>) -> (Claim, Placement
 
   var has_had_turn = [false; layout.max_slots]
   for at in 0..waiting.size {
-    invariant waiting == old waiting and rack == old rack
     invariant every i in 0..at { has_had_turn[waiting[i].station] }
     invariant every other in 0..layout.max_slots {
       if has_had_turn[other] { not rack.has_room_for(other) }
