@@ -197,6 +197,81 @@ test "a command that races with a new connection is in its listing, or isn't don
   })
 }
 
+test "a notice arrives while a line is half sent, and doesn't spoil it" with scenarios {
+  with_server(() => {
+    crowd_station_one()
+    expect send("b", "RELEASE ho") == ""
+    _ = send("a", "CLAIM seal URGENT\n")
+    expect receive("b") == "MOVED hose 2 3\n"
+    expect send("b", "se\n") == "RELEASED hose\n"
+  })
+}
+
+test "a station that stops reading is dropped, keeps its slot, and delays nobody" with scenarios {
+  with_server(() => {
+    part = "x".repeat(64)
+    join("deaf", 2)
+    join("a", 1)
+    join("b", 4)
+    _ = send("deaf", "CLAIM {part}\n")
+    _ = send("a", "CLAIM bolt\nCLAIM nut\n")
+    _ = send("b", "CLAIM clip\nCLAIM pin\nCLAIM cap\nRELEASE pin\n")
+
+    // Its part is bumped to and fro, until it has more notices than the network holds.
+    for _ in 0..500 {
+      expect send("a", "CLAIM seal URGENT\nRELEASE seal\n") == "SLOT seal 2\nRELEASED seal\n"
+      expect send("b", "CLAIM seal URGENT\nRELEASE seal\n") == "SLOT seal 3\nRELEASED seal\n"
+    }
+
+    wait(2m)
+    expect write_bytes("deaf", "", 1s).is_closed()
+    expect send("again", "STATION 2\n") == "CLAIMS 1\nSLOT {part} 2\n"
+  })
+}
+
+// What a station believes from the lines that it has heard, as sorted lines of a listing.
+fn belief(heard: Str) -> List<Text> {
+  var by_part = Map<Text, Text>()
+  for line in heard.lines() {
+    match line.words().list() {
+      ["SLOT", part, slot] | ["GRANTED", part, slot] => by_part[part] = "SLOT {part} {slot}"
+      ["WAIT", part] => by_part[part] = "WAIT {part}"
+      ["MOVED", part, from, to] => {
+        expect by_part.get(part) == "SLOT {part} {from}"
+        by_part[part] = "SLOT {part} {to}"
+      }
+      ["RELEASED", part] => by_part.swap_remove(part)
+      ["CLAIMS", _] => {}
+      else => panic("unexpected line: {line}")
+    }
+  }
+
+  by_part.values().sorted()
+}
+
+test "when stations act at once, what each hears matches the cart" with scenarios {
+  with_server(() => {
+    for station in 0..3 { join("s{station}", station) }
+
+    heard = simulate(only: [], () => tasks.map_index(3, i => {
+      send("s{i}", "CLAIM a{i}\nCLAIM b{i} URGENT\nCLAIM c{i}\nRELEASE a{i}\nCLAIM d{i} URGENT\n")
+    }))
+
+    var slots = List<Text>()
+    for i in 0..3 {
+      believed = belief(heard[i] + receive("s{i}"))
+      expect believed == belief(send("s{i}", "LIST\n"))
+      expect believed.size == 3
+      for line in believed {
+        if line.words().list() is ["SLOT", _, slot] { slots.push(slot) }
+      }
+    }
+
+    // Between them, these stations reach every slot but 4.
+    expect slots.sorted() == ["0", "1", "2", "3", "5"]
+  })
+}
+
 test "a connection has to begin with a station on the cart" with scenarios {
   with_server(() => {
     line = each("CLAIM bolt", "STATION 6", "STATION -1", "STATION 99999999999999999999", "STATION")
