@@ -12,3 +12,13 @@
 4. A normal claim never moves anyone's part.
 5. My waiting claims are served in the order that I made them.
 6. I never wait while a slot within my reach is free.
+
+## Other rules
+- Of two free slots that are equally near, the lower number is chosen.
+- A bump takes the nearest slot whose part can move, and that part goes to the free slot nearest its own station. An urgent part can be bumped too. One bump moves one part, and never a chain of them.
+- An urgent claim that can't bump waits, and bumps later if it's first at its station and a part can move.
+- Among stations, the oldest claim that can be served goes first, urgent or not.
+- Marking a waiting claim urgent is answered with `WAIT`, and `GRANTED` follows at once if it can bump. Repeating it without `URGENT` leaves it urgent.
+- A listing has the held parts by slot, and then the waiting ones, oldest first.
+- Claims never expire. To clear those of a dead station, connect as that station and release them.
+- A station may be silent for as long as it likes. A connection is closed if it's silent for 60 s before its first line or partway through a line, accepts no output for 60 s, falls 256 KB behind, or sends a line over 256 bytes.
