@@ -101,6 +101,13 @@ pub fn Cart.submit(edit self, wanted: Claim) -> Outcome {
       and held.station == wanted.station
   }
 
+  // No station can take over another's waiting claim by repeating it.
+  claim every waiter in old @waiting {
+    if waiter.part == wanted.part and waiter.station != wanted.station {
+      result.answer is :refused(_)
+    }
+  }
+
   // A new claim gets a slot if one in reach is free, and if it waits, it's last in line.
   spec is_new = not (old @rack).holds(wanted.part) and not has_part(old @waiting, wanted.part)
   claim if is_new and (old @rack).has_room_for(wanted.station) { result.answer is :slot(_) }
