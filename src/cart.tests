@@ -14,6 +14,49 @@ test "a station may have 100 waiting claims, whatever the others have" {
   expect cart.ask(0, "extra") == :wait
 }
 
+// Station 1 has 100 normal claims waiting. Station 2's hose is in its reach, and could move to
+// slot 3.
+fn cart_at_limit() -> Cart {
+  var cart = Cart(Layout { slot_count: 6, reach: 1 })
+  _ = cart.ask(2, "hose")
+  for n in 0..102 { _ = cart.ask(1, "p{n}") }
+
+  expect cart.ask(1, "extra") == :refused(:full)
+  cart
+}
+
+test "a station at its limit may still bump, since that claim doesn't wait" {
+  var cart = cart_at_limit()
+  waiting = cart.waiting
+  move = Move { held: Claim { part: "hose", station: 2 }, from: 2, to: 3 }
+  expect cart.submit(Claim { part: "seal", station: 1, is_urgent: true })
+    == Outcome { answer: :slot(2), notices: [:moved(move)] }
+  expect cart.waiting == waiting
+}
+
+test "at the limit, an urgent claim that would have to wait is refused, and moves nothing" {
+  var cart = cart_at_limit()
+
+  // Either the hose has nowhere to go, or an earlier urgent claim can't be passed.
+  if each(true, false) {
+    expect cart.ask(2, "pin") == :slot(3)
+  } else {
+    expect cart.ask(1, "p101", is_urgent: true) == :wait
+  }
+
+  before = cart
+  expect cart.submit(Claim { part: "seal", station: 1, is_urgent: true })
+    == Outcome { answer: :refused(:full) }
+  expect cart == before
+}
+
+test "at the limit, the first waiting claim can be marked urgent, and bumps" {
+  var cart = cart_at_limit()
+  expect cart.ask(1, "p2", is_urgent: true) == :wait
+  expect (cart.rack.slot_of("p2"), cart.rack.slot_of("hose")) == (2, 3)
+  expect cart.ask(1, "extra") == :wait
+}
+
 test "a bump wraps round the cart, and may move an urgent part" {
   var cart = Cart(Layout { slot_count: 6, reach: 1 })
   expect cart.ask(5, "hose", is_urgent: true) == :slot(5)

@@ -86,6 +86,11 @@ fn Model.submit(edit self, wanted: Claim) -> Outcome {
     return Outcome { answer: :slot(slot), notices: notices + @settle() }
   }
 
+  if @ahead_of(newest).size == 100 {
+    _ = @entries.pop()
+    return Outcome { answer: :refused(:full) }
+  }
+
   Outcome { answer: :wait, notices: @settle() }
 }
 
@@ -97,30 +102,41 @@ fn Model.release(edit self, station: Position, part: Part) -> Outcome {
   Outcome { answer: :released, notices: @settle() }
 }
 
-// Takes 300 random steps in both, and returns the number of bumps. There are twice as many parts as
-// slots, so the cart is often nearly full.
+type Step = submit(Claim) | release(station: Position, part: Part)
+
+// Takes the step in both, and expects the same outcome and the same claims afterward.
+fn take_step(edit cart: Cart, edit model: Model, step: Step) -> Outcome {
+  (actual, expected) = match step {
+    :submit(wanted) => (cart.submit(wanted), model.submit(wanted))
+    :release(station, part) => (cart.release(station, part), model.release(station, part))
+  }
+
+  expect actual == expected
+  expect cart.waiting
+    == model.entries.filter(entry => entry.slot is none).map(entry => entry.wanted)
+  for slot, content in cart.rack.slots {
+    expect content == model.holder(slot).map(at => model.entries[at].wanted)
+  }
+
+  actual
+}
+
+// There are twice as many parts as slots, so the cart is often nearly full.
+fn Model.random_step(self, edit rng: random.Rng) -> Step {
+  part: Part = "p{rng.below(2 * @size)}"
+  owner = @entries.first_where(entry => entry.wanted.part == part)?.wanted.station
+  station: Position = if owner is some(own) and rng.below(8) > 0 { own } else { rng.below(@size) }
+  wanted = Claim { part, station, is_urgent: rng.below(3) == 0 }
+  if rng.below(2) == 0 { :submit(wanted) } else { :release(station, part) }
+}
+
+// Takes 300 random steps in both, and returns the number of bumps.
 fn compare(size: Int, reach: Int, seed: u64) -> Int {
   var cart = Cart(Layout { slot_count: size, reach }), model = Model { size, reach }
   var rng = random.new(seed), bumps = 0
   for _ in 0..300 {
-    part: Part = "p{rng.below(2 * size)}"
-    owner = model.entries.first_where(entry => entry.wanted.part == part)?.wanted.station
-    station: Position = if owner is some(own) and rng.below(8) > 0 { own } else { rng.below(size) }
-    wanted = Claim { part, station, is_urgent: rng.below(3) == 0 }
-    (actual, expected) = if rng.below(2) == 0 {
-      (cart.submit(wanted), model.submit(wanted))
-    } else {
-      (cart.release(station, part), model.release(station, part))
-    }
-
-    expect actual == expected
-    expect cart.waiting
-      == model.entries.filter(entry => entry.slot is none).map(entry => entry.wanted)
-    for slot, content in cart.rack.slots {
-      expect content == model.holder(slot).map(at => model.entries[at].wanted)
-    }
-
-    bumps += actual.notices.count(notice => notice is :moved(_))
+    step = model.random_step(edit rng)
+    bumps += take_step(edit cart, edit model, step).notices.count(notice => notice is :moved(_))
   }
 
   bumps
@@ -138,4 +154,57 @@ test "the random steps lead to plenty of bumps" {
   for seed in 0..20 { bumps += compare(8, 1, u64(seed)) }
 
   expect bumps >= 50
+}
+
+// What became of station 0's urgent claims while it had 100 waiting.
+data AtLimit { bumps: Int = 0, refusals: Int = 0 }
+
+// Random steps alone never reach the limit, so here station 0 fills its line before each of them.
+fn compare_at_limit(seed: u64) -> AtLimit {
+  var cart = Cart(Layout { slot_count: 6, reach: 1 }), model = Model { size: 6, reach: 1 }
+  var rng = random.new(seed), seen = AtLimit {}, fillers = 0
+
+  // Its neighbors get in first, so that it has parts to bump.
+  for station in [1, 5] {
+    _ = take_step(edit cart, edit model, :submit(Claim { part: "p{station}", station }))
+  }
+
+  for n in 0..20 {
+    loop {
+      fillers += 1
+      filler = Claim { part: "f{fillers}", station: 0 }
+      if take_step(edit cart, edit model, :submit(filler)).answer == :refused(:full) { break }
+    }
+
+    if rng.below(4) == 0 {
+      urgent = Claim { part: "u{n}", station: 0, is_urgent: true }
+      outcome = take_step(edit cart, edit model, :submit(urgent))
+      if outcome.answer == :refused(:full) { seen.refusals += 1 }
+      seen.bumps += outcome.notices.size
+    } else if rng.below(4) == 0 and rng.choice(model.entries) is some(entry) {
+      wanted = Claim { ..entry.wanted, is_urgent: true }
+      step: Step = if rng.below(2) == 0 {
+        :submit(wanted)
+      } else {
+        :release(wanted.station, wanted.part)
+      }
+
+      _ = take_step(edit cart, edit model, step)
+    } else {
+      step = model.random_step(edit rng)
+      _ = take_step(edit cart, edit model, step)
+    }
+  }
+
+  seen
+}
+
+test "the cart agrees with the model when a station is at its limit" (seed: u64) {
+  _ = compare_at_limit(seed)
+}
+
+test "the steps at the limit lead to both bumps and refusals" {
+  runs = List.filled_by(10, seed => compare_at_limit(u64(seed)))
+  expect runs.sum(run => run.bumps) >= 5
+  expect runs.sum(run => run.refusals) >= 5
 }
