@@ -67,7 +67,8 @@ spec fn keeps_order(before: [Claim], after: [Claim], released: Part?) -> Bool {
   }
 }
 
-// Every claim that was waiting still is, or else its part has a slot and a notice says so.
+// Every claim that was waiting still is, or else it has a slot and a notice says so. Either way, it
+// has the same station and urgency. That leaves out the part that was released, if any.
 spec fn keeps_claims(
   before: [Claim],
   after: [Claim],
@@ -77,10 +78,19 @@ spec fn keeps_claims(
 ) -> Bool {
   every waiter in before {
     waiter.part == released
-      or has_part(after, waiter.part)
-      or (rack.holds(waiter.part)
-        and any notice in notices { notice is :granted(to, _) and to.part == waiter.part })
+      or after.has(waiter)
+      or (rack.slots.has(waiter)
+        and any notice in notices { notice is :granted(to, _) and to == waiter })
   }
+}
+
+// The waiting claims once `wanted` has marked its own station's claim for that part, if it's
+// urgent.
+spec fn marked_by(waiting: [Claim], wanted: Claim) -> [Claim] {
+  waiting.map(waiter => {
+    is_repeated = waiter.part == wanted.part and waiter.station == wanted.station
+    if is_repeated and wanted.is_urgent { wanted } else { waiter }
+  })
 }
 
 pub fn Cart.new(layout: Layout) -> Cart { Cart { rack: Rack(layout) } }
@@ -90,7 +100,8 @@ pub fn Cart.new(layout: Layout) -> Cart { Cart { rack: Rack(layout) } }
 pub fn Cart.submit(edit self, wanted: Claim) -> Outcome {
   require @rack.layout.has(wanted.station)
   claim keeps_parts(old @rack, @rack, result.notices, released: none)
-  claim keeps_claims(old @waiting, @waiting, @rack, result.notices, released: none)
+  spec marked = marked_by(old @waiting, wanted)
+  claim keeps_claims(marked, @waiting, @rack, result.notices, released: none)
   claim keeps_order(old @waiting, @waiting, released: none)
   claim if not wanted.is_urgent { result.notices.is_empty() }
   claim if result.answer is :refused(_) { self == old self }
