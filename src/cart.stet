@@ -44,6 +44,13 @@ spec fn keeps_parts(before: Rack, after: Rack, notices: [Notice], released: Part
   }
 }
 
+// Every part in the rack had a slot before, or was waiting for one.
+spec fn holds_only(rack: Rack, before: Rack, waiting: [Claim]) -> Bool {
+  every content in rack.slots {
+    if content is some(held) { before.slots.has(content) or waiting.has(held) }
+  }
+}
+
 spec fn has_no_move(notices: [Notice]) -> Bool {
   every notice in notices { notice is not :moved(_) }
 }
@@ -182,6 +189,9 @@ pub fn Cart.release(edit self, station: Position, part: Part) -> Outcome {
     result.answer is :refused(_) and self == old self
   }
 
+  // A released part has left both the slots and the queue.
+  claim if result.answer is :released { not @rack.holds(part) and not has_part(@waiting, part) }
+
   if @rack.slot_of(part) is some(slot) {
     if @rack.slots[slot]?.station != station { return refusal(:taken) }
     @rack.clear(slot)
@@ -215,6 +225,7 @@ fn serve_waiting(edit rack: Rack, edit waiting: List<Claim>) -> List<Notice> {
   claim keeps_claims(old waiting, waiting, rack, result, released: none)
   claim keeps_order(old waiting, waiting, released: none)
   claim every waiter in waiting { (old waiting).has(waiter) }
+  claim holds_only(rack, old rack, old waiting)
   claim if (old waiting).all(waiter => not waiter.is_urgent) { has_no_move(result) }
 
   var notices = List<Notice>()
@@ -223,6 +234,7 @@ fn serve_waiting(edit rack: Rack, edit waiting: List<Claim>) -> List<Notice> {
     invariant keeps_claims(old waiting, waiting, rack, notices, released: none)
     invariant keeps_order(old waiting, waiting, released: none)
     invariant every waiter in waiting { (old waiting).has(waiter) }
+    invariant holds_only(rack, old rack, old waiting)
 
     (served, placement) = serve_oldest(edit rack, edit waiting) else return notices
     notices.append(bump_notices(placement))
