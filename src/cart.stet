@@ -1,6 +1,8 @@
 // Answers each claim with a slot, a wait or a refusal, and serves the waiting ones in turn.
 must not panic
 
+part replay
+
 import ./layout { Layout, Position }
 import ./rack { Claim, Move, Part, Placement, Rack }
 
@@ -111,12 +113,20 @@ pub fn Cart.submit(edit self, wanted: Claim) -> Outcome {
   claim keeps_claims(marked, @waiting, @rack, result.notices, released: none)
   claim keeps_order(old @waiting, @waiting, released: none)
   claim if not wanted.is_urgent { result.notices.is_empty() }
-  claim if result.answer is :refused(_) { self == old self }
+  claim if result.answer is :refused(_) or (old @rack).holds(wanted.part) {
+    self == old self and result.notices.is_empty()
+  }
+
   claim if result.answer is :slot(slot) {
     slot < @rack.slots.size
       and @rack.slots[slot] is some(held)
       and held.part == wanted.part
       and held.station == wanted.station
+  }
+
+  // When a waiting claim is repeated, the notices tell all that happens besides its marking.
+  claim if has_part(old @waiting, wanted.part) {
+    picture_of(old @rack, marked).replay(result.notices) == picture_of(@rack, @waiting)
   }
 
   // No station can take over another's waiting claim by repeating it.
@@ -129,7 +139,17 @@ pub fn Cart.submit(edit self, wanted: Claim) -> Outcome {
   // A new claim gets a slot if one in reach is free, and if it waits, it's last in line.
   spec is_new = not (old @rack).holds(wanted.part) and not has_part(old @waiting, wanted.part)
   claim if is_new and (old @rack).has_room_for(wanted.station) { result.answer is :slot(_) }
-  claim if is_new and result.answer is :wait { @waiting == old @waiting + [wanted] }
+  claim if is_new and result.answer is :wait {
+    @waiting == old @waiting + [wanted] and @rack == old @rack and result.notices.is_empty()
+  }
+
+  // If it gets a slot, its answer and notices tell all that has changed.
+  claim if is_new and result.answer is :slot(slot) {
+    picture_of(old @rack, old @waiting).replay(result.notices) is some(cleared)
+      and cleared.is_free(slot)
+      and @rack.slots == cleared.slots.with_item_at(slot, wanted)
+      and @waiting == old @waiting
+  }
 
   // It passes one of its station's waiting claims only if it's urgent and that one isn't.
   claim if is_new and result.answer is :slot(_) {
@@ -186,11 +206,17 @@ pub fn Cart.release(edit self, station: Position, part: Part) -> Outcome {
   claim if is_own {
     result.answer is :released
   } else {
-    result.answer is :refused(_) and self == old self
+    result.answer is :refused(_) and self == old self and result.notices.is_empty()
   }
 
   // A released part has left both the slots and the queue.
   claim if result.answer is :released { not @rack.holds(part) and not has_part(@waiting, part) }
+
+  // The notices tell all that happens once it has left.
+  spec vacated = picture_of(old @rack, old @waiting).without(part)
+  claim if result.answer is :released {
+    vacated.replay(result.notices) == picture_of(@rack, @waiting)
+  }
 
   if @rack.slot_of(part) is some(slot) {
     if @rack.slots[slot]?.station != station { return refusal(:taken) }
@@ -199,8 +225,12 @@ pub fn Cart.release(edit self, station: Position, part: Part) -> Outcome {
     at = @waiting.find_where(waiter => waiter.part == part) else return refusal(:unknown)
     if @waiting[at].station != station { return refusal(:taken) }
     _ = @waiting.remove(at)
+    proof filter_drops_one(old @waiting, at)
   }
 
+  prove vacated.slots == @rack.slots
+  prove vacated.waiting == @waiting
+  prove vacated == picture_of(@rack, @waiting)
   spec unserved = @waiting
   notices = serve_waiting(edit @rack, edit @waiting)
   proof order_carries_over(old @waiting, unserved, @waiting, part)
@@ -226,6 +256,8 @@ fn serve_waiting(edit rack: Rack, edit waiting: List<Claim>) -> List<Notice> {
   claim keeps_order(old waiting, waiting, released: none)
   claim every waiter in waiting { (old waiting).has(waiter) }
   claim holds_only(rack, old rack, old waiting)
+  spec start = picture_of(old rack, old waiting)
+  claim start.replay(result) == picture_of(rack, waiting)
   claim if (old waiting).all(waiter => not waiter.is_urgent) { has_no_move(result) }
 
   var notices = List<Notice>()
@@ -235,6 +267,7 @@ fn serve_waiting(edit rack: Rack, edit waiting: List<Claim>) -> List<Notice> {
     invariant keeps_order(old waiting, waiting, released: none)
     invariant every waiter in waiting { (old waiting).has(waiter) }
     invariant holds_only(rack, old rack, old waiting)
+    invariant start.replay(notices) == picture_of(rack, waiting)
 
     (served, placement) = serve_oldest(edit rack, edit waiting) else return notices
     notices.append(bump_notices(placement))

@@ -1,0 +1,48 @@
+// What the notices mean, for the claims in cart.stet. Someone who knew the cart before a command,
+// and acts out its notices in order, knows the cart after it.
+part of cart
+
+spec data Picture { slots: List<Claim?>, waiting: List<Claim> }
+
+spec fn picture_of(rack: Rack, waiting: [Claim]) -> Picture {
+  Picture { slots: rack.slots, waiting }
+}
+
+spec fn Picture.is_free(self, slot: Position) -> Bool {
+  slot < @slots.size and @slots[slot] is none
+}
+
+// The picture after what a notice tells of, or none if that couldn't have happened.
+spec fn Picture.after(self, notice: Notice) -> Picture? {
+  match notice {
+    // The part was in the first slot, and the second was free.
+    :moved(Move { held, from, to }) => {
+      if not (from < @slots.size and @slots[from] == held and @is_free(to)) { return none }
+      Picture { slots: @slots.with_item_at(to, held).with_item_at(from, none), waiting: @waiting }
+    }
+    // This very claim was first in its station's line, and the slot was free.
+    :granted(served, slot) => {
+      at = try @waiting.find_where(waiter => waiter.station == served.station)
+      if not (@waiting[at] == served and @is_free(slot)) { return none }
+      Picture { slots: @slots.with_item_at(slot, served), waiting: @waiting.without(at) }
+    }
+  }
+}
+
+spec fn Picture.replay(self, notices: [Notice]) -> Picture? {
+  last = notices.last() else return self
+  (try @replay(notices[..notices.size - 1])).after(last)
+}
+
+// The picture with the part taken out of its slot or out of the queue, and nothing else changed.
+spec fn Picture.without(self, part: Part) -> Picture {
+  Picture {
+    slots: @slots.map(content => if content?.part == part { none } else { content }),
+    waiting: @waiting.filter(waiter => waiter.part != part),
+  }
+}
+
+proof fn filter_drops_one(waiting: [Claim], at: Size) {
+  require at < waiting.size and waiting.all_distinct(waiter => waiter.part)
+  claim waiting.filter(waiter => waiter.part != waiting[at].part) == waiting.without(at)
+}
