@@ -53,10 +53,6 @@ spec fn holds_only(rack: Rack, before: Rack, waiting: [Claim]) -> Bool {
   }
 }
 
-spec fn has_no_move(notices: [Notice]) -> Bool {
-  every notice in notices { notice is not :moved(_) }
-}
-
 spec fn has_part(waiting: [Claim], part: Part) -> Bool {
   any waiter in waiting { waiter.part == part }
 }
@@ -125,8 +121,10 @@ pub fn Cart.submit(edit self, wanted: Claim) -> Outcome {
   }
 
   // When a waiting claim is repeated, the notices tell all that happens besides its marking.
+  spec start = picture_of(old @rack, marked)
   claim if has_part(old @waiting, wanted.part) {
-    picture_of(old @rack, marked).replay(result.notices) == picture_of(@rack, @waiting)
+    start.replay(result.notices) == picture_of(@rack, @waiting)
+      and start.explains_moves(@rack.layout, result.notices)
   }
 
   // No station can take over another's waiting claim by repeating it.
@@ -149,6 +147,13 @@ pub fn Cart.submit(edit self, wanted: Claim) -> Outcome {
       and cleared.is_free(slot)
       and @rack.slots == cleared.slots.with_item_at(slot, wanted)
       and @waiting == old @waiting
+  }
+
+  // It moves one part at most, to take that part's slot, and only if none in its reach is free.
+  claim if is_new and not result.notices.is_empty() {
+    result.notices is [:moved(move)]
+      and result.answer == :slot(move.from)
+      and not (old @rack).has_room_for(wanted.station)
   }
 
   // It passes one of its station's waiting claims only if it's urgent and that one isn't.
@@ -196,7 +201,6 @@ pub fn Cart.release(edit self, station: Position, part: Part) -> Outcome {
   claim keeps_parts(old @rack, @rack, result.notices, released: part)
   claim keeps_claims(old @waiting, @waiting, @rack, result.notices, released: part)
   claim keeps_order(old @waiting, @waiting, released: part)
-  claim if (old @waiting).all(waiter => not waiter.is_urgent) { has_no_move(result.notices) }
 
   // Only the station that claimed a part can release it.
   spec is_own = (old @waiting).any(waiter => waiter.part == part and waiter.station == station)
@@ -216,6 +220,7 @@ pub fn Cart.release(edit self, station: Position, part: Part) -> Outcome {
   spec vacated = picture_of(old @rack, old @waiting).without(part)
   claim if result.answer is :released {
     vacated.replay(result.notices) == picture_of(@rack, @waiting)
+      and vacated.explains_moves(@rack.layout, result.notices)
   }
 
   if @rack.slot_of(part) is some(slot) {
@@ -258,7 +263,7 @@ fn serve_waiting(edit rack: Rack, edit waiting: List<Claim>) -> List<Notice> {
   claim holds_only(rack, old rack, old waiting)
   spec start = picture_of(old rack, old waiting)
   claim start.replay(result) == picture_of(rack, waiting)
-  claim if (old waiting).all(waiter => not waiter.is_urgent) { has_no_move(result) }
+  claim start.explains_moves(rack.layout, result)
 
   var notices = List<Notice>()
   loop {
@@ -268,6 +273,7 @@ fn serve_waiting(edit rack: Rack, edit waiting: List<Claim>) -> List<Notice> {
     invariant every waiter in waiting { (old waiting).has(waiter) }
     invariant holds_only(rack, old rack, old waiting)
     invariant start.replay(notices) == picture_of(rack, waiting)
+    invariant start.explains_moves(rack.layout, notices)
 
     (served, placement) = serve_oldest(edit rack, edit waiting) else return notices
     notices.append(bump_notices(placement))
@@ -283,6 +289,10 @@ fn serve_oldest(edit rack: Rack, edit waiting: List<Claim>) -> (Claim, Placement
     waiting == old waiting
       and rack == old rack
       and every waiter in waiting { not rack.has_room_for(waiter.station) }
+  }
+
+  claim if result is some((served, placement)) and placement.bump is not none {
+    not (old rack).has_room_for(served.station)
   }
 
   claim if result is some((served, placement)) {

@@ -34,6 +34,25 @@ spec fn Picture.replay(self, notices: [Notice]) -> Picture? {
   (try @replay(notices[..notices.size - 1])).after(last)
 }
 
+// Each move is followed at once by a grant of the slot that it emptied. That goes to an urgent
+// claim, which had no free slot in reach just before the move.
+spec fn Picture.explains_moves(self, layout: Layout, notices: [Notice]) -> Bool {
+  every at, notice in notices {
+    if notice is :moved(move) {
+      at + 1 < notices.size
+        and notices[at + 1] is :granted(served, slot)
+        and slot == move.from
+        and served.is_urgent
+        and @replay(notices[..at]) is some(then)
+        and not then.has_room_for(layout, served.station)
+    }
+  }
+}
+
+spec fn Picture.has_room_for(self, layout: Layout, station: Position) -> Bool {
+  any slot in 0..layout.slot_count { @is_free(slot) and layout.reaches(station, slot) }
+}
+
 // The picture with the part taken out of its slot or out of the queue, and nothing else changed.
 spec fn Picture.without(self, part: Part) -> Picture {
   Picture {
