@@ -26,6 +26,8 @@ pub type Cart { pub readonly rack: Rack, pub readonly waiting: List<Claim> = [] 
   claim can_wait(@rack, @waiting)
   // Nobody waits while a slot within their reach is free.
   claim every waiter in @waiting { not @rack.has_room_for(waiter.station) }
+  // No station has more than 100 claims waiting.
+  claim every station: Position { line_length(@waiting, station) <= 100 }
 
 spec fn can_wait(rack: Rack, waiting: [Claim]) -> Bool {
   waiting.all_distinct(waiter => waiter.part) and every waiter in waiting {
@@ -55,6 +57,10 @@ spec fn holds_only(rack: Rack, before: Rack, waiting: [Claim]) -> Bool {
 
 spec fn has_part(waiting: [Claim], part: Part) -> Bool {
   any waiter in waiting { waiter.part == part }
+}
+
+spec fn line_length(waiting: [Claim], station: Position) -> Int {
+  waiting.count(waiter => waiter.station == station)
 }
 
 // If a claim is still waiting, its station's later claims are still waiting behind it.
@@ -127,16 +133,42 @@ pub fn Cart.submit(edit self, wanted: Claim) -> Outcome {
       and start.explains_moves(@rack.layout, result.notices)
   }
 
-  // No station can take over another's waiting claim by repeating it.
+  // A station that repeats its claim is told how it stands. No station can take over another's.
   claim every waiter in old @waiting {
-    if waiter.part == wanted.part and waiter.station != wanted.station {
-      result.answer is :refused(_)
+    if waiter.part == wanted.part {
+      result.answer == if waiter.station == wanted.station { :wait } else { :refused(:taken) }
     }
   }
 
-  // A new claim gets a slot if one in reach is free, and if it waits, it's last in line.
+  claim every slot, content in old @rack.slots {
+    if content is some(held) and held.part == wanted.part {
+      if held.station == wanted.station {
+        result.answer is :slot(told) and told == slot
+      } else {
+        result.answer == :refused(:taken)
+      }
+    }
+  }
+
+  // A new claim gets a slot if one in reach is free, or if it may bump and a part can move. If not,
+  // it waits, unless its station's line is full.
   spec is_new = not (old @rack).holds(wanted.part) and not has_part(old @waiting, wanted.part)
-  claim if is_new and (old @rack).has_room_for(wanted.station) { result.answer is :slot(_) }
+  spec may_bump = wanted.is_urgent and every waiter in old @waiting {
+    if waiter.station == wanted.station { not waiter.is_urgent }
+  }
+
+  claim if is_new {
+    if (old @rack).has_room_for(wanted.station)
+        or (may_bump and (old @rack).can_bump_for(wanted.station)) {
+      result.answer is :slot(_)
+    } else if line_length(old @waiting, wanted.station) < 100 {
+      result.answer == :wait
+    } else {
+      result.answer == :refused(:full)
+    }
+  }
+
+  // If it waits, it's last in line.
   claim if is_new and result.answer is :wait {
     @waiting == old @waiting + [wanted] and @rack == old @rack and result.notices.is_empty()
   }
@@ -207,10 +239,13 @@ pub fn Cart.release(edit self, station: Position, part: Part) -> Outcome {
     or (old @rack.slots).any(
       content => content is some(held) and held.part == part and held.station == station
     )
+  spec is_claimed = (old @rack).holds(part) or has_part(old @waiting, part)
   claim if is_own {
     result.answer is :released
   } else {
-    result.answer is :refused(_) and self == old self and result.notices.is_empty()
+    result.answer == :refused(if is_claimed { :taken } else { :unknown })
+      and self == old self
+      and result.notices.is_empty()
   }
 
   // A released part has left both the slots and the queue.
@@ -260,6 +295,10 @@ fn serve_waiting(edit rack: Rack, edit waiting: List<Claim>) -> List<Notice> {
   claim keeps_claims(old waiting, waiting, rack, result, released: none)
   claim keeps_order(old waiting, waiting, released: none)
   claim every waiter in waiting { (old waiting).has(waiter) }
+  claim every station: Position {
+    line_length(waiting, station) <= line_length(old waiting, station)
+  }
+
   claim holds_only(rack, old rack, old waiting)
   spec start = picture_of(old rack, old waiting)
   claim start.replay(result) == picture_of(rack, waiting)
@@ -271,6 +310,10 @@ fn serve_waiting(edit rack: Rack, edit waiting: List<Claim>) -> List<Notice> {
     invariant keeps_claims(old waiting, waiting, rack, notices, released: none)
     invariant keeps_order(old waiting, waiting, released: none)
     invariant every waiter in waiting { (old waiting).has(waiter) }
+    invariant every station: Position {
+      line_length(waiting, station) <= line_length(old waiting, station)
+    }
+
     invariant holds_only(rack, old rack, old waiting)
     invariant start.replay(notices) == picture_of(rack, waiting)
     invariant start.explains_moves(rack.layout, notices)
