@@ -26,12 +26,24 @@ pub type Cart { pub readonly rack: Rack, pub readonly waiting: List<Claim> = [] 
   claim can_wait(@rack, @waiting)
   // Nobody waits while a slot within their reach is free.
   claim every waiter in @waiting { not @rack.has_room_for(waiter.station) }
+  // Nor does an urgent claim that's first in its station's line, while it could bump.
+  claim no_bump_is_due(@rack, @waiting)
   // No station has more than 100 claims waiting.
   claim every station: Position { line_length(@waiting, station) <= 100 }
 
 spec fn can_wait(rack: Rack, waiting: [Claim]) -> Bool {
   waiting.all_distinct(waiter => waiter.part) and every waiter in waiting {
     rack.layout.has(waiter.station) and not rack.holds(waiter.part)
+  }
+}
+
+spec fn is_first_in_line(waiting: [Claim], at: Int) -> Bool {
+  0 <= at < waiting.size and every i in 0..at { waiting[i].station != waiting[at].station }
+}
+
+spec fn no_bump_is_due(rack: Rack, waiting: [Claim]) -> Bool {
+  every at, waiter in waiting {
+    if waiter.is_urgent and is_first_in_line(waiting, at) { not rack.can_bump_for(waiter.station) }
   }
 }
 
@@ -110,6 +122,7 @@ pub fn Cart.new(layout: Layout) -> Cart { Cart { rack: Rack(layout) } }
 // Repeating a waiting claim as urgent marks it so, and it keeps its turn.
 pub fn Cart.submit(edit self, wanted: Claim) -> Outcome {
   require @rack.layout.has(wanted.station)
+  claim terminates
   claim keeps_parts(old @rack, @rack, result.notices, released: none)
   spec marked = marked_by(old @waiting, wanted)
   claim keeps_claims(marked, @waiting, @rack, result.notices, released: none)
@@ -230,6 +243,7 @@ fn bump_notices(placement: Placement) -> List<Notice> {
 
 // Frees the part's slot, or withdraws its claim if that's still waiting.
 pub fn Cart.release(edit self, station: Position, part: Part) -> Outcome {
+  claim terminates
   claim keeps_parts(old @rack, @rack, result.notices, released: part)
   claim keeps_claims(old @waiting, @waiting, @rack, result.notices, released: part)
   claim keeps_order(old @waiting, @waiting, released: part)
@@ -290,7 +304,9 @@ proof fn order_carries_over(first: [Claim], second: [Claim], third: [Claim], rel
 fn serve_waiting(edit rack: Rack, edit waiting: List<Claim>) -> List<Notice> {
   proved require can_wait(rack, waiting)
   claim can_wait(rack, waiting) and rack.layout == old rack.layout
+  claim terminates
   claim every waiter in waiting { not rack.has_room_for(waiter.station) }
+  claim no_bump_is_due(rack, waiting)
   claim keeps_parts(old rack, rack, result, released: none)
   claim keeps_claims(old waiting, waiting, rack, result, released: none)
   claim keeps_order(old waiting, waiting, released: none)
@@ -306,6 +322,7 @@ fn serve_waiting(edit rack: Rack, edit waiting: List<Claim>) -> List<Notice> {
 
   var notices = List<Notice>()
   loop {
+    decreases waiting.size
     invariant keeps_parts(old rack, rack, notices, released: none)
     invariant keeps_claims(old waiting, waiting, rack, notices, released: none)
     invariant keeps_order(old waiting, waiting, released: none)
@@ -331,6 +348,7 @@ fn serve_oldest(edit rack: Rack, edit waiting: List<Claim>) -> (Claim, Placement
   claim if result is none {
     waiting == old waiting
       and rack == old rack
+      and no_bump_is_due(rack, waiting)
       and every waiter in waiting { not rack.has_room_for(waiter.station) }
   }
 
@@ -342,7 +360,7 @@ fn serve_oldest(edit rack: Rack, edit waiting: List<Claim>) -> (Claim, Placement
     rack.follows_from(old rack, served, placement) and any at in 0..(old waiting).size {
       (old waiting)[at] == served
         and waiting == (old waiting).without(at)
-        and every i in 0..at { (old waiting)[i].station != served.station }
+        and is_first_in_line(old waiting, at)
     }
   }
 
@@ -350,7 +368,15 @@ fn serve_oldest(edit rack: Rack, edit waiting: List<Claim>) -> (Claim, Placement
   for at in 0..waiting.size {
     invariant every i in 0..at { has_had_turn[waiting[i].station] }
     invariant every other in 0..layout.max_slots {
-      if has_had_turn[other] { not rack.has_room_for(other) }
+      if has_had_turn[other] {
+        not rack.has_room_for(other) and any i in 0..at { waiting[i].station == other }
+      }
+    }
+
+    invariant every i in 0..at {
+      if waiting[i].is_urgent and is_first_in_line(waiting, i) {
+        not rack.can_bump_for(waiting[i].station)
+      }
     }
 
     station = waiting[at].station
