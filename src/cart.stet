@@ -30,6 +30,8 @@ pub type Cart { pub readonly rack: Rack, pub readonly waiting: List<Claim> = [] 
   claim no_bump_is_due(@rack, @waiting)
   // No station has more than 100 claims waiting.
   claim every station: Position { line_length(@waiting, station) <= 100 }
+  // Reach is judged by the layout that the cart began with.
+  claim every method { @rack.layout == old @rack.layout }
 
 spec fn can_wait(rack: Rack, waiting: [Claim]) -> Bool {
   waiting.all_distinct(waiter => waiter.part) and every waiter in waiting {
@@ -116,7 +118,12 @@ spec fn marked_by(waiting: [Claim], wanted: Claim) -> [Claim] {
   })
 }
 
-pub fn Cart.new(layout: Layout) -> Cart { Cart { rack: Rack(layout) } }
+pub fn Cart.new(layout: Layout) -> Cart {
+  claim result.rack.layout == layout and result.waiting.is_empty()
+  claim every content in result.rack.slots { content is none }
+
+  Cart { rack: Rack(layout) }
+}
 
 // A station may repeat a claim, as when it missed the answer, and is told how the claim stands.
 // Repeating a waiting claim as urgent marks it so, and it keeps its turn.
@@ -390,6 +397,25 @@ fn serve_oldest(edit rack: Rack, edit waiting: List<Claim>) -> (Claim, Placement
 
 // The station's parts that hold a slot, by slot, and then those that wait, oldest first.
 pub fn Cart.claims_of(self, station: Position) -> List<(Part, Answer)> {
+  // It has all of the station's claims and no others, each as it stands.
+  claim every part: Part {
+    result.has((part, :wait))
+      == @waiting.any(waiter => waiter.part == part and waiter.station == station)
+  }
+
+  claim every part: Part {
+    every slot: Position {
+      result.has((part, :slot(slot)))
+        == (slot < @rack.slots.size
+          and @rack.slots[slot] is some(held)
+          and held.part == part
+          and held.station == station)
+    }
+  }
+
+  claim result.size
+    == @rack.slots.count(content => content?.station == station) + line_length(@waiting, station)
+
   var claims = List<(Part, Answer)>()
   for slot, content in @rack.slots {
     if content is some(held) and held.station == station { claims.push((held.part, :slot(slot))) }
