@@ -1,7 +1,7 @@
 // The one task that owns the cart, and decides every station's commands in order of arrival.
 import tasks { UnitId }
 import server/mailbox
-import ./cart { Cart, Outcome }
+import ./cart { Cart, Notice, Outcome }
 import ./layout { Layout, Position }
 import ./outbox { Outboxes }
 import ./protocol { Command }
@@ -42,9 +42,30 @@ fn run_command(edit cart: Cart, station: Position, command: Command) {
 }
 
 fn report(station: Position, part: Part, outcome: Outcome) {
+  // The answer goes to the station that asked, and then each notice to the station whose part it's
+  // about, once and in order.
+  claim Outboxes.post.calls.size == 1 + outcome.notices.size
+  claim before Outboxes.post(receiver, line) {
+    posted = Outboxes.post.calls.size
+    if posted == 0 {
+      receiver == station and line == protocol.answer_line(part, outcome.answer)
+    } else {
+      posted <= outcome.notices.size
+        and is_addressed(outcome.notices[posted - 1], receiver)
+        and line == protocol.notice_line(outcome.notices[posted - 1]).1
+    }
+  }
+
   Outboxes.post(station, protocol.answer_line(part, outcome.answer))
   for notice in outcome.notices {
     (receiver, line) = protocol.notice_line(notice)
     Outboxes.post(receiver, line)
+  }
+}
+
+spec fn is_addressed(notice: Notice, receiver: Position) -> Bool {
+  match notice {
+    :granted(served, _) => receiver == served.station
+    :moved(move) => receiver == move.held.station
   }
 }
