@@ -1,6 +1,9 @@
 // These tests run the real main on a simulated network and clock.
+import random
 import tasks
 import server/scenarios { checkpoint, close, send_sigterm, wait, write_bytes }
+import ./cart { Outcome }
+import ./model { Model, Step }
 
 // The cart has six slots, and each station reaches three of them.
 fn with_server(scenario: fn()) {
@@ -269,6 +272,86 @@ test "when stations act at once, what each hears matches the cart" with scenario
 
     // Between them, these stations reach every slot but 4.
     expect slots.sorted() == ["0", "1", "2", "3", "5"]
+  })
+}
+
+// The next two functions write README.md's lines again, so as not to depend on protocol.stet.
+fn expected_listing(model: Model, station: Int) -> Text {
+  own = model.entries.filter(entry => entry.wanted.station == station)
+  var lines = "CLAIMS {own.size}\n"
+  for entry in own.sorted_by(entry => entry.slot else model.size) {
+    part = entry.wanted.part
+    lines.add(if entry.slot is some(slot) { "SLOT {part} {slot}\n" } else { "WAIT {part}\n" })
+  }
+
+  lines
+}
+
+// What each of the six stations should hear when `asker` sends a command about `part`.
+fn expected_lines(asker: Int, part: Str, outcome: Outcome) -> List<Text> {
+  var heard = List<Text>.filled(6, "")
+  heard[asker] = match outcome.answer {
+    :slot(slot) => "SLOT {part} {slot}\n"
+    :wait => "WAIT {part}\n"
+    :released => "RELEASED {part}\n"
+    :refused(why) => "REFUSED {part} {why.name}\n"
+  }
+
+  for notice in outcome.notices {
+    match notice {
+      :granted(served, slot) => heard[served.station].add("GRANTED {served.part} {slot}\n")
+      :moved(move) => heard[move.held.station].add("MOVED {move.held.part} {move.from} {move.to}\n")
+    }
+  }
+
+  heard
+}
+
+// Takes random steps on the server and the model, while stations leave and come back. Returns all
+// that was heard.
+fn compare_with_model(seed: u64) -> Text {
+  var model = Model { size: 6, reach: 1 }, rng = random.new(seed)
+  var is_connected = [false; 6], all_heard = ""
+  for _ in 0..60 {
+    step = model.random_step(edit rng)
+    (asker, part, line) = match step {
+      :submit(wanted) => (
+        wanted.station,
+        wanted.part,
+        "CLAIM {wanted.part}{if wanted.is_urgent { " URGENT" } else { "" }}\n",
+      )
+      :release(station, part) => (station, part, "RELEASE {part}\n")
+    }
+
+    if not is_connected[asker] {
+      expect send("s{asker}", "STATION {asker}\n") == expected_listing(model, asker)
+      is_connected[asker] = true
+    }
+
+    expected = expected_lines(asker, part, model.apply(step))
+    expect send("s{asker}", line) == expected[asker]
+    for other in 0..6 {
+      if other != asker and is_connected[other] { expect receive("s{other}") == expected[other] }
+    }
+
+    all_heard.add(expected.join(""))
+    if rng.below(6) == 0 {
+      close("s{asker}")
+      is_connected[asker] = false
+    }
+  }
+
+  all_heard
+}
+
+test "each station hears just what the model says" (seed: u64) with scenarios {
+  with_server(() => { _ = compare_with_model(seed) })
+}
+
+test "the steps against the model lead to both kinds of notice" with scenarios {
+  with_server(() => {
+    heard = compare_with_model(1)
+    expect heard.contains("GRANTED ") and heard.contains("MOVED ")
   })
 }
 

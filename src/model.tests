@@ -5,10 +5,10 @@ import ./cart { Cart, Notice, Outcome }
 import ./layout { Layout, Position }
 import ./rack { Claim, Move, Part }
 
-data Entry { wanted: Claim, slot: Position? = none }
+pub data Entry { wanted: Claim, slot: Position? = none }
 
 // `entries` has every claim, oldest first, whether or not it has a slot.
-data Model { size: Int, reach: Int, entries: List<Entry> = [] }
+pub data Model { size: Int, reach: Int, entries: List<Entry> = [] }
 
 // The slots that a station reaches, found by stepping outward. Some may be listed twice.
 fn Model.around(self, station: Position) -> List<Position> {
@@ -102,16 +102,23 @@ fn Model.release(edit self, station: Position, part: Part) -> Outcome {
   Outcome { answer: :released, notices: @settle() }
 }
 
-type Step = submit(Claim) | release(station: Position, part: Part)
+pub type Step = submit(Claim) | release(station: Position, part: Part)
+
+pub fn Model.apply(edit self, step: Step) -> Outcome {
+  match step {
+    :submit(wanted) => @submit(wanted)
+    :release(station, part) => @release(station, part)
+  }
+}
 
 // Takes the step in both, and expects the same outcome and the same claims afterward.
 fn take_step(edit cart: Cart, edit model: Model, step: Step) -> Outcome {
-  (actual, expected) = match step {
-    :submit(wanted) => (cart.submit(wanted), model.submit(wanted))
-    :release(station, part) => (cart.release(station, part), model.release(station, part))
+  actual = match step {
+    :submit(wanted) => cart.submit(wanted)
+    :release(station, part) => cart.release(station, part)
   }
 
-  expect actual == expected
+  expect actual == model.apply(step)
   expect cart.waiting
     == model.entries.filter(entry => entry.slot is none).map(entry => entry.wanted)
   for slot, content in cart.rack.slots {
@@ -122,7 +129,7 @@ fn take_step(edit cart: Cart, edit model: Model, step: Step) -> Outcome {
 }
 
 // There are twice as many parts as slots, so the cart is often nearly full.
-fn Model.random_step(self, edit rng: random.Rng) -> Step {
+pub fn Model.random_step(self, edit rng: random.Rng) -> Step {
   part: Part = "p{rng.below(2 * @size)}"
   owner = @entries.first_where(entry => entry.wanted.part == part)?.wanted.station
   station: Position = if owner is some(own) and rng.below(8) > 0 { own } else { rng.below(@size) }
