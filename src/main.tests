@@ -5,9 +5,9 @@ import server/scenarios { checkpoint, close, send_sigterm, wait, write_bytes }
 import ./cart { Outcome }
 import ./model { Model, Step }
 
-// The cart has six slots, and each station reaches three of them.
-fn with_server(scenario: fn()) {
-  settings = ["--listen", "127.0.0.1:8090", "--slots", "6", "--reach", "1"]
+// By default the cart has six slots, and each station reaches three of them.
+fn with_server(slots: Int = 6, reach: Int = 1, scenario: fn()) {
+  settings = ["--listen", "127.0.0.1:8090", "--slots", "{slots}", "--reach", "{reach}"]
   scenarios.run(main, settings: settings, scenario)
 }
 
@@ -232,6 +232,46 @@ test "a station that stops reading is dropped, keeps its slot, and delays nobody
   })
 }
 
+// Station 20 claims 20 parts and stops reading. Its neighbors then take turns to fill their whole
+// reach with urgent claims, which moves all of those parts, for 1.5 KB of notices in each turn.
+// Returns the answers that it did read.
+fn flood_deaf_station(turns: Int) -> Text {
+  join("deaf", 20)
+  join("a", 0)
+  join("b", 41)
+  answers = send("deaf", List.filled_by(20, n => "CLAIM {n.zero_pad(64)}\n").join(""))
+
+  claims = List.filled_by(41, n => "CLAIM p{n} URGENT\n").join("")
+  releases = List.filled_by(41, n => "RELEASE p{n}\n").join("")
+  for turn in 0..turns {
+    expect send(if turn % 2 == 0 { "a" } else { "b" }, claims + releases).count("SLOT ") == 41
+  }
+
+  answers
+}
+
+test "a station that pauses for less than a minute misses nothing" with scenarios {
+  with_server(slots: 100, reach: 20, () => {
+    answers = flood_deaf_station(turns: 150)
+    wait(40s)
+    moves = receive("deaf")
+    expect moves.size > 200 << 10
+    expect belief(answers + moves) == belief(send("deaf", "LIST\n"))
+  })
+}
+
+test "a station that falls 256 KB behind hears no gap, and then a goodbye" with scenarios {
+  with_server(slots: 100, reach: 20, () => {
+    answers = flood_deaf_station(turns: 230)
+    reply = write_bytes("deaf", "", 1s)
+    expect reply.is_closed()
+    heard = reply.bytes().utf8_lossy()
+    moves = heard.strip_suffix("BYE behind\n") else panic("there was no goodbye")
+    expect belief(answers + moves).size == 20
+    expect send("again", "STATION 20\n").count("SLOT ") == 20
+  })
+}
+
 // What a station believes from the lines that it has heard, as sorted lines of a listing.
 fn belief(heard: Str) -> List<Text> {
   var by_part = Map<Text, Text>()
@@ -381,6 +421,52 @@ test "a station may stay silent, but a stranger may not" with scenarios {
     wait(5m)
     expect_goodbye("stranger", "", "BYE idle\n")
     expect send("a", "CLAIM bolt\n") == "SLOT bolt 0\n"
+  })
+}
+
+test "a first line or the rest of a line has 60 s to arrive" with scenarios {
+  with_server(() => {
+    join("slow", 0)
+    join("stalled", 3)
+    for name in ["slow", "stalled"] { expect send(name, "CLAIM bo") == "" }
+    for name in ["late", "stranger"] { expect receive(name) == "" }
+
+    wait(54s)
+    expect send("slow", "lt\n") == "SLOT bolt 0\n"
+    join("late", 1)
+
+    wait(6s)
+    for name in ["stalled", "stranger"] { expect_goodbye(name, "", "BYE idle\n") }
+    join("again", 3)
+  })
+}
+
+test "a line that's cut off by a lost connection isn't carried out" with scenarios {
+  with_server(() => {
+    join("a", 0)
+    _ = send("a", "CLAIM bolt\nCLAIM bolt2\nRELEASE bolt")
+    close("a")
+    wait(1s)
+    expect send("a", "STATION 0\n") == "CLAIMS 2\nSLOT bolt 0\nSLOT bolt2 1\n"
+  })
+}
+
+test "a line may have 256 bytes, and no more" with scenarios {
+  with_server(() => {
+    ending = each("\n", "\r\n")
+    join("a", 0)
+    expect send("a", "CLAIM bolt".pad_end(256) + ending) == "SLOT bolt 0\n"
+    expect_goodbye("a", "CLAIM nut".pad_end(257) + ending, "BYE bad\n")
+  })
+}
+
+test "a name has only printable ASCII, and its case matters" with scenarios {
+  with_server(() => {
+    join("a", 0)
+    expect send("a", "CLAIM !b~\nCLAIM !B~\nCLAIM URGENT\n")
+      == "SLOT !b~ 0\nSLOT !B~ 1\nSLOT URGENT 5\n"
+    byte: u8 = each(0, '\r', 0x1b, 0x7f, 0xff)
+    expect_goodbye("a", concat(["CLAIM a", [byte], "b\n"]), "BYE bad\n")
   })
 }
 
