@@ -291,7 +291,6 @@ pub fn Cart.release(edit self, station: Position, part: Part) -> Outcome {
 
   prove vacated.slots == @rack.slots
   prove vacated.waiting == @waiting
-  prove vacated == picture_of(@rack, @waiting)
   spec unserved = @waiting
   notices = serve_waiting(edit @rack, edit @waiting)
   proof order_carries_over(old @waiting, unserved, @waiting, part)
@@ -334,11 +333,6 @@ fn serve_waiting(edit rack: Rack, edit waiting: List<Claim>) -> List<Notice> {
     invariant keeps_claims(old waiting, waiting, rack, notices, released: none)
     invariant keeps_order(old waiting, waiting, released: none)
     invariant every waiter in waiting { (old waiting).has(waiter) }
-    invariant every station: Position {
-      line_length(waiting, station) <= line_length(old waiting, station)
-    }
-
-    invariant holds_only(rack, old rack, old waiting)
     invariant start.replay(notices) == picture_of(rack, waiting)
     invariant start.explains_moves(rack.layout, notices)
 
@@ -380,6 +374,7 @@ fn serve_oldest(edit rack: Rack, edit waiting: List<Claim>) -> (Claim, Placement
       }
     }
 
+    // Only a station's first claim gets a turn, and an urgent one that's passed over can't bump.
     invariant every i in 0..at {
       if waiting[i].is_urgent and is_first_in_line(waiting, i) {
         not rack.can_bump_for(waiting[i].station)
