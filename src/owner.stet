@@ -19,6 +19,16 @@ pub fn run(layout: Layout) {
 }
 
 fn handle(edit cart: Cart, request: Request) {
+  // Only a station's current session speaks for it, and one that joins becomes the current one.
+  claim before run_command(_, speaker, _) {
+    speaker == request.station
+      and if request.action is :join {
+        Outboxes.open(request.station, request.session) called
+      } else {
+        last Outboxes.is_open_for(request.station, request.session) returned true
+      }
+  }
+
   Request { station, session, action } = request
   match action {
     :join => {
@@ -33,6 +43,12 @@ fn handle(edit cart: Cart, request: Request) {
 }
 
 fn run_command(edit cart: Cart, station: Position, command: Command) {
+  // A station claims and releases only in its own name, and the answer is posted to it first.
+  claim before Cart.submit(_, wanted) { wanted.station == station }
+  claim before Cart.release(_, releaser, _) { releaser == station }
+  claim Outboxes.post called
+  claim before Outboxes.post(receiver, _) { Outboxes.post called or receiver == station }
+
   match command {
     :submit(part, is_urgent) =>
       report(station, part, cart.submit(Claim { part, station, is_urgent }))
