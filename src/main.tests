@@ -1,7 +1,7 @@
 // These tests run the real main on a simulated network and clock.
 import random
 import tasks
-import server/scenarios { checkpoint, close, send_sigterm, wait, write_bytes }
+import server/scenarios { checkpoint, close, send_sigterm, start, wait, write_bytes }
 import ./cart { Outcome }
 import ./model { Model, Step }
 
@@ -315,7 +315,21 @@ test "when stations act at once, what each hears matches the cart" with scenario
   })
 }
 
-// The next two functions write README.md's lines again, so as not to depend on protocol.stet.
+// The next three functions write README.md's lines again, so as not to depend on protocol.stet.
+fn expected_cart(model: Model) -> Text {
+  var lines = "CART {model.entries.size}\n"
+  for entry in model.entries.sorted_by(entry => entry.slot else model.size) {
+    wanted = entry.wanted
+    lines.add(match entry.slot {
+      some(slot) => "SLOT {wanted.part} {slot} {wanted.station}\n"
+      none if wanted.is_urgent => "WAIT {wanted.part} {wanted.station} URGENT\n"
+      none => "WAIT {wanted.part} {wanted.station}\n"
+    })
+  }
+
+  lines
+}
+
 fn expected_listing(model: Model, station: Int) -> Text {
   own = model.entries.filter(entry => entry.wanted.station == station)
   var lines = "CLAIMS {own.size}\n"
@@ -378,6 +392,7 @@ fn compare_with_model(seed: u64) -> Text {
     if rng.below(6) == 0 {
       close("s{asker}")
       is_connected[asker] = false
+      expect read_cart() == expected_cart(model)
     }
   }
 
@@ -395,9 +410,85 @@ test "the steps against the model lead to both kinds of notice" with scenarios {
   })
 }
 
-test "a connection has to begin with a station on the cart" with scenarios {
+// Returns what a new connection gets for CART, which has to close it.
+fn read_cart() -> Text {
+  reply = write_bytes("checker", "CART\n", 1s)
+  expect reply.is_closed()
+  close("checker")
+  reply.bytes().utf8_lossy()
+}
+
+test "CART lists the held parts by slot, and then the waiting ones, oldest first" with scenarios {
   with_server(() => {
-    line = each("CLAIM bolt", "STATION 6", "STATION -1", "STATION 99999999999999999999", "STATION")
+    expect read_cart() == "CART 0\n"
+    crowd_station_one()
+    _ = send("b", "CLAIM pin URGENT\nCLAIM cap\n")
+    _ = send("a", "CLAIM seal URGENT\n")
+    _ = send("b", "CLAIM clip\n")
+    expect read_cart() == """
+      CART 7
+      SLOT nut 0 1
+      SLOT bolt 1 1
+      SLOT hose 2 2
+      SLOT pin 3 2
+      WAIT cap 2
+      WAIT seal 1 URGENT
+      WAIT clip 2
+
+      """
+  })
+}
+
+test "CART replaces no station, and a restart without --data empties the cart" with scenarios {
+  with_server(() => {
+    join("a", 0)
+    expect send("a", "CLAIM bolt\n") == "SLOT bolt 0\n"
+    expect read_cart() == "CART 1\nSLOT bolt 0 0\n"
+    expect send("a", "LIST\n") == "CLAIMS 1\nSLOT bolt 0\n"
+
+    start([])
+    expect read_cart() == "CART 0\n"
+  })
+}
+
+test "nothing after CART is carried out" with scenarios {
+  with_server(() => {
+    expect_goodbye("a", "CART\nSTATION 0\nCLAIM bolt\n", "CART 0\n")
+    expect read_cart() == "CART 0\n"
+  })
+}
+
+test "a CART reader that stalls delays nobody, and gets the cart as it was" with scenarios {
+  with_server(slots: 16, reach: 0, () => {
+    for station in 0..16 {
+      join("s{station}", station)
+      claims = List.filled_by(101, n => "CLAIM {(station * 101 + n).zero_pad(64)}\n")
+      _ = send("s{station}", claims.join(""))
+    }
+
+    before = read_cart()
+    expect before.lines().size == 1 + 16 * 101
+    first = write_bytes("slow", "CART\n", 0s)
+    expect first.bytes().size < before.size
+    wait(1s)
+
+    last_part = (16 * 101 - 1).zero_pad(64)
+    expect send("s15", "RELEASE {last_part}\n") == "RELEASED {last_part}\n"
+    wait(50s)
+    expect first.bytes().utf8_lossy() + receive("slow") == before
+  })
+}
+
+test "a connection has to begin with a station on the cart, or with CART" with scenarios {
+  with_server(() => {
+    line = each(
+      "CLAIM bolt",
+      "STATION 6",
+      "STATION -1",
+      "STATION 99999999999999999999",
+      "STATION",
+      "CART 1",
+    )
     expect_goodbye("a", "{line}\nCLAIM nut\n", "BYE bad\n")
   })
 }
@@ -405,8 +496,15 @@ test "a connection has to begin with a station on the cart" with scenarios {
 test "a bad line closes the connection, and nothing after it is done" with scenarios {
   with_server(() => {
     join("a", 0)
-    line =
-      each("", "CLAIM", "CLAIM a b", "CLAIM é", "STATION 1", "CLAIM {"x".repeat(each(65, 300))}")
+    line = each(
+      "",
+      "CLAIM",
+      "CLAIM a b",
+      "CLAIM é",
+      "STATION 1",
+      "CART",
+      "CLAIM {"x".repeat(each(65, 300))}",
+    )
     expect_goodbye("a", "{line}\nCLAIM nut\n", "BYE bad\n")
 
     join("b", 3)

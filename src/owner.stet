@@ -10,12 +10,20 @@ import ./rack { Claim, Part }
 pub type Action = join | command(Command)
 pub data Request { station: Position, session: UnitId, action: Action }
 
-// The reply is empty, since whatever a station is told goes to its outbox.
-pub shared port Requests = mailbox.Mailbox<Request, ()>
+pub type Message = from_station(Request) | list_cart
+
+// The reply to a station is empty, since whatever it's told goes to its outbox.
+pub shared port Requests = mailbox.Mailbox<Message, Text>
 
 pub fn run(layout: Layout) {
   var cart = Cart(layout)
-  mailbox.serve(Requests, request => handle(edit cart, request))
+  mailbox.serve(Requests, message => match message {
+    :from_station(request) => {
+      handle(edit cart, request)
+      ""
+    }
+    :list_cart => protocol.cart_listing(cart)
+  })
 }
 
 fn handle(edit cart: Cart, request: Request) {

@@ -1,7 +1,7 @@
 // Reads the lines that stations send, and writes the ones that they get. README.md lists them.
 must not panic
 
-import ./cart { Answer, Notice }
+import ./cart { Answer, Cart, Notice }
 import ./layout { Layout, Position }
 import ./rack { Part }
 
@@ -9,11 +9,18 @@ pub const max_line_size = 256
 
 pub type Command = submit(part: Part, is_urgent: Bool) | release(Part) | list
 
-// Reads a connection's first line, which says which station it is.
-pub fn parse_station(line: [u8], layout: Layout) -> Position? {
-  ["STATION", number] = (try line.utf8()).words().list() else return none
-  station = try Position.of(try number.parse_digits(10))
-  if layout.has(station) { station } else { none }
+// A connection's first line says which station it is, or asks for the whole cart.
+pub type Greeting = station(Position) | cart
+
+pub fn parse_greeting(line: [u8], layout: Layout) -> Greeting? {
+  match (try line.utf8()).words().list() {
+    ["STATION", number] => {
+      station = try Position.of(try number.parse_digits(10))
+      if layout.has(station) { :station(station) } else { none }
+    }
+    ["CART"] => :cart
+    else => none
+  }
 }
 
 pub fn parse_command(line: [u8]) -> Command? {
@@ -46,6 +53,21 @@ pub fn notice_line(notice: Notice) -> (Position, Text) {
 pub fn listing(claims: [(Part, Answer)]) -> Text {
   var lines = "CLAIMS {claims.size}\n"
   for (part, answer) in claims { lines.add(answer_line(part, answer)) }
+
+  lines
+}
+
+pub fn cart_listing(cart: Cart) -> Text {
+  held_count = cart.rack.slots.count(content => content is not none)
+  var lines = "CART {held_count + cart.waiting.size}\n"
+  for slot, content in cart.rack.slots {
+    if content is some(held) { lines.add("SLOT {held.part} {slot} {held.station}\n") }
+  }
+
+  for waiter in cart.waiting {
+    mark = if waiter.is_urgent { " URGENT" } else { "" }
+    lines.add("WAIT {waiter.part} {waiter.station}{mark}\n")
+  }
 
   lines
 }

@@ -1,12 +1,12 @@
-// Handles one station's connection: it passes each line to the cart's owner, and sends what arrives
-// in the station's outbox.
+// Handles one connection. For a station, it passes each line to the cart's owner, and sends what
+// arrives in the station's outbox.
 import net
 import tasks
 import server/listener
 import server/mailbox
-import ./layout { Layout }
+import ./layout { Layout, Position }
 import ./outbox { Outboxes }
-import ./owner { Request, Requests }
+import ./owner { Message, Request, Requests }
 import ./protocol { max_line_size }
 
 pub const options: listener.Options = listener.Options {
@@ -15,13 +15,29 @@ pub const options: listener.Options = listener.Options {
   files_per_connection: 0,
 }
 
+// The largest cart's listing is about 2 MB, and it's copied on its way from the owner.
+const cart_listing_memory = 5 << 20
+
 // A bad line closes the connection, since the client may be speaking some other protocol.
 pub fn handle_connection(edit connection: listener.Connection, layout: Layout) {
   connection.mark_idle()
-  station = protocol.parse_station(connection.read_line(max_line_size), layout)
+  greeting = protocol.parse_greeting(connection.read_line(max_line_size), layout)
     else return connection.send("BYE bad\n")
+  match greeting {
+    :station(station) => serve_station(edit connection, station)
+    :cart => send_cart(edit connection)
+  }
+}
+
+// The listing is this connection's own copy, so the cart's owner never waits for the reader.
+fn send_cart(edit connection: listener.Connection) {
+  connection.reserve_memory(cart_listing_memory)
+  connection.send(ask_owner(:list_cart))
+}
+
+fn serve_station(edit connection: listener.Connection, station: Position) {
   session = tasks.current_unit()
-  ask_owner(Request { station, session, action: :join })
+  _ = ask_owner(:from_station(Request { station, session, action: :join }))
 
   // A station may have nothing to say for a whole shift. TCP keepalive drops a dead one.
   connection.idle_timeout = forever
@@ -39,14 +55,14 @@ pub fn handle_connection(edit connection: listener.Connection, layout: Layout) {
     ) else continue
 
     command = protocol.parse_command(line) else return connection.send("BYE bad\n")
-    ask_owner(Request { station, session, action: :command(command) })
+    _ = ask_owner(:from_station(Request { station, session, action: :command(command) }))
   }
 }
 
 // The call fails only if the server is stopping. The request may have been carried out, so the
 // connection is reset with no answer.
-fn ask_owner(request: Request) {
-  mailbox.call(Requests, request) catch _ { fail listener.EndReason.aborted }
+fn ask_owner(message: Message) -> Text {
+  mailbox.call(Requests, message) catch _ { fail listener.EndReason.aborted }
 }
 
 pub fn send_goodbye(socket: net.Conn, reason: listener.EndReason) {
