@@ -1,9 +1,9 @@
 // Answers each claim with a slot, a wait or a refusal, and serves the waiting ones in turn.
 must not panic
 
-part replay
+part replay, restore
 
-import ./layout { Layout, Position }
+import ./layout { Layout, Position, max_slots }
 import ./rack { Claim, Move, Part, Placement, Rack }
 
 const max_waiting_per_station = 100
@@ -365,10 +365,10 @@ fn serve_oldest(edit rack: Rack, edit waiting: List<Claim>) -> (Claim, Placement
     }
   }
 
-  var has_had_turn = [false; layout.max_slots]
+  var has_had_turn = [false; max_slots]
   for at in 0..waiting.size {
     invariant every i in 0..at { has_had_turn[waiting[i].station] }
-    invariant every other in 0..layout.max_slots {
+    invariant every other in 0..max_slots {
       if has_had_turn[other] {
         not rack.has_room_for(other) and any i in 0..at { waiting[i].station == other }
       }

@@ -86,3 +86,44 @@ test "one release serves a normal claim, and then the urgent one behind it" {
   expect cart.claims_of(1) == [("nut", :slot(0)), ("clip", :slot(1)), ("seal", :slot(2))]
   expect cart.claims_of(2) == [("hose", :slot(3))]
 }
+
+fn Cart.snapshot(self) -> Snapshot { Snapshot { slots: @rack.slots, waiting: @waiting } }
+
+test "a wider reach serves waiting claims, bumps included, and moves nothing else" {
+  var cart = Cart(Layout { slot_count: 6, reach: 0 })
+  for station in 0..3 { _ = cart.ask(station, "p{station}") }
+  _ = cart.ask(1, "seal", is_urgent: true)
+  _ = cart.ask(1, "clip")
+
+  (restored, notices) = Cart.restore(Layout { slot_count: 6, reach: 1 }, cart.snapshot())
+  expect notices == [
+    :moved(Move { held: Claim { part: "p0", station: 0 }, from: 0, to: 5 }),
+    :granted(Claim { part: "seal", station: 1, is_urgent: true }, 0),
+  ]
+  expect restored.claims_of(1) == [("seal", :slot(0)), ("p1", :slot(1)), ("clip", :wait)]
+  expect restored.claims_of(2) == [("p2", :slot(2))]
+}
+
+test "a part that was in reach round the end of the cart doesn't fit a longer one" {
+  var cart = Cart(Layout { slot_count: 6, reach: 1 })
+  for part in ["bolt", "nut", "clip"] { _ = cart.ask(0, part) }
+
+  expect Cart.restore(Layout { slot_count: 7, reach: 1 }, cart.snapshot()) fails :misfit("clip")
+}
+
+test "a claim doesn't fit if its station is off the cart, even while it waits" {
+  far = Claim { part: "bolt", station: 3 }
+  saved = each(Snapshot { slots: [far] }, Snapshot { waiting: [far] })
+  expect Cart.restore(Layout { slot_count: 3, reach: 9 }, saved) fails :misfit("bolt")
+}
+
+test "claims that no cart could have had aren't restored" {
+  bolt = Claim { part: "bolt", station: 0 }
+  saved = each(
+    Snapshot { slots: [bolt, bolt] },
+    Snapshot { slots: [bolt], waiting: [bolt] },
+    Snapshot { waiting: [Claim { part: "bolt", station: 1 }, bolt] },
+    Snapshot { waiting: List.filled_by(100, n => Claim { part: "p{n}", station: 0 }) + [bolt] },
+  )
+  expect Cart.restore(Layout { slot_count: 2, reach: 1 }, saved) fails :conflict("bolt")
+}

@@ -1,7 +1,7 @@
 // Compares the cart with a slow, plain model, which is written from SPEC.md and NOTES.md and calls
 // none of the cart's code.
 import random
-import ./cart { Cart, Notice, Outcome }
+import ./cart { Cart, Notice, Outcome, Snapshot }
 import ./layout { Layout, Position }
 import ./rack { Claim, Move, Part }
 
@@ -102,6 +102,22 @@ fn Model.release(edit self, station: Position, part: Part) -> Outcome {
   Outcome { answer: :released, notices: @settle() }
 }
 
+// The parts whose claims wouldn't fit a cart of this size and reach.
+pub fn Model.misfits(self, size: Int, reach: Int) -> List<Part> {
+  resized = Model { size, reach }
+  @entries
+    .filter(entry => {
+      station = entry.wanted.station
+      station >= size or (entry.slot is some(slot) and not resized.around(station).has(slot))
+    })
+    .map(entry => entry.wanted.part)
+}
+
+pub fn Model.resize(edit self, size: Int, reach: Int) -> List<Notice> {
+  (@size, @reach) = (size, reach)
+  @settle()
+}
+
 pub type Step = submit(Claim) | release(station: Position, part: Part)
 
 pub fn Model.apply(edit self, step: Step) -> Outcome {
@@ -119,13 +135,16 @@ fn take_step(edit cart: Cart, edit model: Model, step: Step) -> Outcome {
   }
 
   expect actual == model.apply(step)
+  expect_same_claims(cart, model)
+  actual
+}
+
+fn expect_same_claims(cart: Cart, model: Model) {
   expect cart.waiting
     == model.entries.filter(entry => entry.slot is none).map(entry => entry.wanted)
   for slot, content in cart.rack.slots {
     expect content == model.holder(slot).map(at => model.entries[at].wanted)
   }
-
-  actual
 }
 
 // There are twice as many parts as slots, so the cart is often nearly full.
@@ -161,6 +180,49 @@ test "the random steps lead to plenty of bumps" {
   for seed in 0..20 { bumps += compare(8, 1, u64(seed)) }
 
   expect bumps >= 50
+}
+
+// How often a restart with another size or reach was refused, and what the others led to.
+data Restarts { misfits: Int = 0, notices: List<Notice> = [] }
+
+// Restarts both with a random size and reach after every few steps.
+fn compare_restarts(seed: u64) -> Restarts {
+  var cart = Cart(Layout { slot_count: 6, reach: 0 }), model = Model { size: 6, reach: 0 }
+  var rng = random.new(seed), seen = Restarts {}
+  for _ in 0..10 {
+    for _ in 0..30 {
+      step = model.random_step(edit rng)
+      _ = take_step(edit cart, edit model, step)
+    }
+
+    layout = Layout { slot_count: 5 + rng.below(4), reach: rng.below(3) }
+    saved = Snapshot { slots: cart.rack.slots, waiting: cart.waiting }
+    misfits = model.misfits(layout.slot_count, layout.reach)
+    if not misfits.is_empty() {
+      expect Cart.restore(layout, saved) fails :misfit(part) and misfits.has(part)
+      seen.misfits += 1
+      continue
+    }
+
+    (restored, notices) = Cart.restore(layout, saved)
+    expect notices == model.resize(layout.slot_count, layout.reach)
+    cart = restored
+    expect_same_claims(cart, model)
+    seen.notices.extend(notices)
+  }
+
+  seen
+}
+
+test "a restored cart agrees with the model, whatever its size and reach" (seed: u64) {
+  _ = compare_restarts(seed)
+}
+
+test "the random restarts lead to refusals, grants and bumps" {
+  runs = List.filled_by(100, seed => compare_restarts(u64(seed)))
+  expect runs.sum(run => run.misfits) >= 5
+  expect runs.sum(run => run.notices.count(notice => notice is :granted(_, _))) >= 5
+  expect runs.sum(run => run.notices.count(notice => notice is :moved(_))) >= 5
 }
 
 // What became of station 0's urgent claims while it had 100 waiting.

@@ -152,6 +152,15 @@ pub fn Rack.place(edit self, wanted: Claim) -> Placement? {
   Placement { slot: move.from, bump: move }
 }
 
+// Puts a part in the slot that it had before a restart.
+pub fn Rack.put_back(edit self, held: Claim, slot: Position) {
+  proved require slot < @slots.size and @slots[slot] is none and not @holds(held.part)
+  proved require @layout.has(held.station) and @layout.reaches(held.station, slot)
+  claim @layout == old @layout and @slots == (old @slots).with_item_at(slot, held)
+
+  @slots[slot] = held
+}
+
 pub fn Rack.clear(edit self, slot: Position) {
   require slot < @slots.size
   claim @layout == old @layout and @slots == (old @slots).with_item_at(slot, none)
