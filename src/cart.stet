@@ -1,7 +1,7 @@
 // Answers each claim with a slot, a wait or a refusal, and serves the waiting ones in turn.
 must not panic
 
-part replay, restore
+part changes, replay, restore
 
 import ./layout { Layout, Position, max_slots }
 import ./rack { Claim, Move, Part, Placement, Rack }
@@ -18,7 +18,8 @@ pub type Answer = slot(Position) | wait | released | refused(Refusal)
 // What a station is told without asking.
 pub type Notice = granted(to: Claim, slot: Position) | moved(Move)
 
-pub data Outcome { answer: Answer, notices: List<Notice> = [] }
+// `is_repeat` is set if the station already had the claim, and repeating it changed nothing.
+pub data Outcome { answer: Answer, notices: List<Notice> = [], is_repeat: Bool = false }
 
 // `waiting` has the claims of all stations, oldest first.
 pub type Cart { pub readonly rack: Rack, pub readonly waiting: List<Claim> = [] }
@@ -217,12 +218,15 @@ pub fn Cart.submit(edit self, wanted: Claim) -> Outcome {
 
   if @rack.slot_of(wanted.part) is some(slot) {
     if @rack.slots[slot]?.station != wanted.station { return refusal(:taken) }
-    return Outcome { answer: :slot(slot) }
+    return Outcome { answer: :slot(slot), is_repeat: true }
   }
 
   if @waiting.find_where(waiter => waiter.part == wanted.part) is some(at) {
     if @waiting[at].station != wanted.station { return refusal(:taken) }
-    if not wanted.is_urgent { return Outcome { answer: :wait } }
+    if not wanted.is_urgent or @waiting[at].is_urgent {
+      return Outcome { answer: :wait, is_repeat: true }
+    }
+
     @waiting[at] = wanted
     return Outcome { answer: :wait, notices: serve_waiting(edit @rack, edit @waiting) }
   }

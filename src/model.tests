@@ -73,9 +73,12 @@ fn Model.settle(edit self) -> List<Notice> {
 fn Model.submit(edit self, wanted: Claim) -> Outcome {
   if @entries.find_where(entry => entry.wanted.part == wanted.part) is some(at) {
     if @entries[at].wanted.station != wanted.station { return Outcome { answer: :refused(:taken) } }
-    if @entries[at].slot is some(slot) { return Outcome { answer: :slot(slot) } }
+    if @entries[at].slot is some(slot) { return Outcome { answer: :slot(slot), is_repeat: true } }
+
+    before = @entries
     if wanted.is_urgent { @entries[at].wanted.is_urgent = true }
-    return Outcome { answer: :wait, notices: @settle() }
+    notices = @settle()
+    return Outcome { answer: :wait, notices, is_repeat: @entries == before }
   }
 
   newest = @entries.size
