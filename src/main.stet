@@ -1,9 +1,15 @@
 import cli
+import error
+import io
 import net
 import tasks
 import server/listener
 import server/mailbox
+import server/wal
+import ./cart { Cart, changes_of_notices }
+import ./journal { Journal, Recorded }
 import ./layout { Layout, SlotCount }
+import ./ledger { Ledger }
 import ./outbox { Outboxes }
 import ./owner { Requests }
 import ./talk
@@ -13,21 +19,52 @@ data Options is cli.Cli {
   listen: net.Address,  // where stations connect
   slots: SlotCount,     // how many slots the cart has
   reach: Size,          // how many slots a station reaches on each side of its own position
+  data: cli.File?,      // the folder to save the claims in, so that they outlast a restart
 }
 
-// The exit code is 2 for a bad option, and 1 for any other failure.
+// The exit code is 2 for a bad option or a saved claim that doesn't fit, and 1 for any other
+// failure.
 fn main() {
-  Options { listen: address, slots, reach } = cli.read<Options>("slot-server")
-  layout = Layout { slot_count: slots, reach }
+  options = cli.read<Options>("slot-server")
+  layout = Layout { slot_count: options.slots, reach: options.reach }
+  match options.data {
+    some(folder) => serve_saved(options.listen, layout, folder.path()) catch e {
+      tasks.quit(io.report(1, "can't use the data folder {folder}: {e}"))
+    }
+    none => with Journal = journal.Unsaved {} { serve(options.listen, Cart(layout)) }
+  }
+}
+
+fn serve_saved(address: net.Address, layout: Layout, folder: Path) {
+  with Recorded = Ledger() {
+    var log = journal.open(folder)
+    (cart, notices) = Cart.restore(layout, Recorded.snapshot()) catch e {
+      match e {
+        :misfit(part) =>
+          tasks.quit(io.report(2, "the saved claim for {part} doesn't fit this size and reach"))
+        :conflict(part) => fail error.other("it's damaged: no cart could have the claim for {part}")
+      }
+    }
+
+    with wal.Wal = edit log {
+      with Journal = journal.OnDisk {} {
+        Journal.record(changes_of_notices(notices))
+        journal.run(folder, () => serve(address, cart))
+      }
+    }
+  }
+}
+
+fn serve(address: net.Address, cart: Cart) {
   with Requests = mailbox.new(), Outboxes = outbox.new() {
     has_listened = listener.serve(
       address.host,
       address.port,
       talk.options,
       port => Console.line("listening on {address.line_with_port(port)}"),
-      connection => talk.handle_connection(edit connection, layout),
+      connection => talk.handle_connection(edit connection, cart.rack.layout),
       talk.send_goodbye,
-      background: () => owner.run(layout),
+      background: () => owner.run(cart),
     )
     if not has_listened { tasks.quit(1) }
   }

@@ -1,7 +1,10 @@
 // These tests run the real main on a simulated network and clock.
 import random
 import tasks
-import server/scenarios { checkpoint, close, send_sigterm, start, wait, write_bytes }
+import server/scenarios {
+  checkpoint, close, kill, read_file_bytes, remove_file, run_command, send_sigterm, set_disk_fault,
+  start, wait, write_bytes, write_file,
+}
 import ./cart { Outcome }
 import ./model { Model, Step }
 
@@ -576,5 +579,131 @@ test "a shutdown says goodbye, and doesn't wait for an idle station" with scenar
     expect since.exit_codes() == [0]
     expect checkpoint().at - since.at < 1000
     expect_goodbye("a", "", "BYE stopping\n")
+  })
+}
+
+fn saving_options(slots: Int = 6, reach: Int = 1, port: Int = 8090) -> List<Text> {
+  ["--listen", "127.0.0.1:{port}", "--slots", "{slots}", "--reach", "{reach}", "--data", "cart"]
+}
+
+fn with_saving_server(scenario: fn()) {
+  options = saving_options()
+  scenarios.run(main, settings: options.map(option => option[..]), scenario)
+}
+
+// Starts the server again, after a SIGTERM if it's running.
+fn restart(slots: Int = 6, reach: Int = 1) { start(saving_options(slots, reach)) }
+
+// Connects a station again, and returns its listing.
+fn rejoin(connection: Str, station: Int) -> Text {
+  close(connection)
+  send(connection, "STATION {station}\n")
+}
+
+// Expects a start to end with this code, having named one of `reasons` and never listened.
+fn expect_no_start(options: [Text], exit_code: Int, reasons: [Str]) {
+  ended = run_command(options.join(" "))
+  expect (ended.exit_code, ended.stdout) == (exit_code, "")
+  expect reasons.any(reason => ended.stderr.contains(reason))
+}
+
+const log_files: List<Text> = ["cart/claims.0", "cart/claims.1"]
+const all_files: List<Text> = log_files + ["cart/claims.end", "cart/claims.begun"]
+
+// Replaces the contents of each of these files that's there.
+fn damage(paths: [Text], change: fn([u8]) -> List<u8>) {
+  for path in paths {
+    if read_file_bytes(path) is some(contents) { write_file(path, change(contents)) }
+  }
+}
+
+test "the cart is kept through kills, stops and a change of reach" with scenarios {
+  with_saving_server(() => {
+    crowd_station_one()
+    expect send("a", "CLAIM seal URGENT\nCLAIM clip\n") == "SLOT seal 2\nWAIT clip\n"
+    kill()
+    restart()
+    expect rejoin("b", 2) == "CLAIMS 1\nSLOT hose 3\n"
+    expect rejoin("a", 1) == "CLAIMS 4\nSLOT nut 0\nSLOT bolt 1\nSLOT seal 2\nWAIT clip\n"
+
+    expect send("b", "CLAIM cap\n") == "WAIT cap\n"
+    expect send("a", "CLAIM pin\nCLAIM pin URGENT\n") == "WAIT pin\nWAIT pin\n"
+    restart()
+    expect read_cart()
+      == "CART 7\nSLOT nut 0 1\nSLOT bolt 1 1\nSLOT seal 2 1\nSLOT hose 3 2\n"
+        + "WAIT clip 1\nWAIT cap 2\nWAIT pin 1 URGENT\n"
+
+    _ = rejoin("a", 1)
+    expect send("a", "RELEASE bolt\n") == "RELEASED bolt\nGRANTED clip 1\n"
+    kill()
+    restart()
+    _ = rejoin("a", 1)
+    _ = rejoin("b", 2)
+    expect send("b", "CLAIM clip\n") == "REFUSED clip taken\n"
+    expect send("a", "RELEASE bolt\n") == "REFUSED bolt unknown\n"
+
+    expect_no_start(saving_options(port: 8091), 1, ["another"])
+    expect send("b", "LIST\n") == "CLAIMS 2\nSLOT hose 3\nWAIT cap\n"
+
+    send_sigterm()
+    expect_no_start(saving_options(slots: 3), 2, ["hose"])
+    expect_no_start(saving_options(reach: 0), 2, ["nut", "seal", "hose"])
+    restart()
+    held = "SLOT nut 0 1\nSLOT clip 1 1\nSLOT seal 2 1\nSLOT hose 3 2\n"
+    expect read_cart() == "CART 6\n{held}WAIT cap 2\nWAIT pin 1 URGENT\n"
+
+    restart(reach: 2)
+    expect read_cart() == "CART 6\n{held}SLOT cap 4 2\nSLOT pin 5 1\n"
+    kill()
+    expect_no_start(saving_options(reach: 1), 2, ["cap", "pin"])
+
+    var rng = random.new(7)
+    damage(all_files, contents => contents.map(_ => u8(rng.below(256))))
+    expect_no_start(saving_options(reach: 2), 1, ["damaged"])
+  })
+}
+
+test "a damaged folder is refused at every start, and never taken for an empty cart"
+    with scenarios {
+  with_saving_server(() => {
+    crowd_station_one()
+    if each(true, false) { kill() } else { send_sigterm() }
+
+    match each(0..4) {
+      0 => damage(all_files, _ => [])
+      1 => damage(all_files, contents => contents.map(_ => u8(0)))
+      2 => for path in log_files { remove_file(path) }
+      // This is in the very last record, which was saved whole.
+      else => damage(log_files, contents => contents.replace("nut", "nat"))
+    }
+
+    for _ in 0..2 { expect_no_start(saving_options(), 1, ["damaged"]) }
+  })
+}
+
+test "a last write that a crash cut short is left out whole" with scenarios {
+  with_saving_server(() => {
+    crowd_station_one()
+    before = read_cart()
+    _ = send("a", "CLAIM seal URGENT\n")
+    kill()
+    damage(log_files, contents => copy contents[..contents.find_bytes("seal") else contents.size])
+
+    restart()
+    expect read_cart() == before
+  })
+}
+
+test "the server doesn't start on a folder that it can't make or write" with scenarios {
+  scenarios.run(main, autostart: false, () => {
+    if each(true, false) {
+      write_file("cart", "a file")
+    } else {
+      restart()
+      send_sigterm()
+      set_disk_fault(each(:full, :error), checks_next_run: false)
+    }
+
+    expect_no_start(saving_options(), 1, ["cart"])
   })
 }

@@ -1,8 +1,9 @@
 // The one task that owns the cart, and decides every station's commands in order of arrival.
 import tasks { UnitId }
 import server/mailbox
-import ./cart { Cart, Notice, Outcome }
-import ./layout { Layout, Position }
+import ./cart { Cart, Notice, Outcome, changes_of_claim, changes_of_release }
+import ./journal { Journal }
+import ./layout { Position }
 import ./outbox { Outboxes }
 import ./protocol { Command }
 import ./rack { Claim, Part }
@@ -15,8 +16,7 @@ pub type Message = from_station(Request) | list_cart
 // The reply to a station is empty, since whatever it's told goes to its outbox.
 pub shared port Requests = mailbox.Mailbox<Message, Text>
 
-pub fn run(layout: Layout) {
-  var cart = Cart(layout)
+pub fn run(take cart: Cart) {
   mailbox.serve(Requests, message => match message {
     :from_station(request) => {
       handle(edit cart, request)
@@ -58,9 +58,17 @@ fn run_command(edit cart: Cart, station: Position, command: Command) {
   claim before Outboxes.post(receiver, _) { Outboxes.post called or receiver == station }
 
   match command {
-    :submit(part, is_urgent) =>
-      report(station, part, cart.submit(Claim { part, station, is_urgent }))
-    :release(part) => report(station, part, cart.release(station, part))
+    :submit(part, is_urgent) => {
+      wanted = Claim { part, station, is_urgent }
+      outcome = cart.submit(wanted)
+      Journal.record(changes_of_claim(wanted, outcome))
+      report(station, part, outcome)
+    }
+    :release(part) => {
+      outcome = cart.release(station, part)
+      Journal.record(changes_of_release(part, outcome))
+      report(station, part, outcome)
+    }
     :list => Outboxes.post(station, protocol.listing(cart.claims_of(station)))
   }
 }

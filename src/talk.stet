@@ -4,6 +4,7 @@ import net
 import tasks
 import server/listener
 import server/mailbox
+import ./journal { Journal }
 import ./layout { Layout, Position }
 import ./outbox { Outboxes }
 import ./owner { Message, Request, Requests }
@@ -32,7 +33,9 @@ pub fn handle_connection(edit connection: listener.Connection, layout: Layout) {
 // The listing is this connection's own copy, so the cart's owner never waits for the reader.
 fn send_cart(edit connection: listener.Connection) {
   connection.reserve_memory(cart_listing_memory)
-  connection.send(ask_owner(:list_cart))
+  listing = ask_owner(:list_cart)
+  wait_until_saved(edit connection)
+  connection.send(listing)
 }
 
 fn serve_station(edit connection: listener.Connection, station: Position) {
@@ -42,7 +45,9 @@ fn serve_station(edit connection: listener.Connection, station: Position) {
   // A station may have nothing to say for a whole shift. TCP keepalive drops a dead one.
   connection.idle_timeout = forever
   loop {
-    match Outboxes.collect(station, session) {
+    mail = Outboxes.collect(station, session)
+    wait_until_saved(edit connection)
+    match mail {
       :lines(lines) => connection.send(lines)
       :dismissed(why) => return connection.send("BYE {why.name}\n")
     }
@@ -57,6 +62,13 @@ fn serve_station(edit connection: listener.Connection, station: Position) {
     command = protocol.parse_command(line) else return connection.send("BYE bad\n")
     _ = ask_owner(:from_station(Request { station, session, action: :command(command) }))
   }
+}
+
+// Waits until every change so far is on disk, so that no crash can undo what's about to be sent.
+fn wait_until_saved(edit connection: listener.Connection) {
+  latest = Journal.latest() else return
+  connection.flush()  // Earlier answers needn't wait for this one.
+  if Journal.wait_for(latest) is not :saved { fail listener.EndReason.aborted }
 }
 
 // The call fails only if the server is stopping. The request may have been carried out, so the
