@@ -2,8 +2,8 @@
 import random
 import tasks
 import server/scenarios {
-  checkpoint, close, kill, read_file_bytes, remove_file, run_command, send_sigterm, set_disk_fault,
-  start, wait, write_bytes, write_file,
+  checkpoint, close, kill, power_loss, read_file_bytes, remove_file, run_command, send_sigterm,
+  set_disk_fault, start, wait, write_bytes, write_file,
 }
 import ./cart { Outcome }
 import ./model { Model, Step }
@@ -365,8 +365,8 @@ fn expected_lines(asker: Int, part: Str, outcome: Outcome) -> List<Text> {
 }
 
 // Takes random steps on the server and the model, while stations leave and come back. Returns all
-// that was heard.
-fn compare_with_model(seed: u64) -> Text {
+// that was heard. If the server saves its claims, it's also stopped and started now and then.
+fn compare_with_model(seed: u64, restarts: Bool = false) -> Text {
   var model = Model { size: 6, reach: 1 }, rng = random.new(seed)
   var is_connected = [false; 6], all_heard = ""
   for _ in 0..60 {
@@ -397,9 +397,38 @@ fn compare_with_model(seed: u64) -> Text {
       is_connected[asker] = false
       expect read_cart() == expected_cart(model)
     }
+
+    if restarts and rng.below(10) == 0 {
+      for station, was_connected in is_connected {
+        if was_connected { close("s{station}") }
+      }
+
+      is_connected = [false; 6]
+      restart_with_model(edit model, edit rng)
+    }
   }
 
   all_heard
+}
+
+// Ends the server in one of three ways, and starts it with another reach if its claims fit that.
+fn restart_with_model(edit model: Model, edit rng: random.Rng) {
+  match rng.below(3) {
+    0 => kill()
+    1 => power_loss()
+    else => send_sigterm()
+  }
+
+  reach = rng.below(3)
+  misfits = model.misfits(6, reach)
+  if misfits.is_empty() {
+    _ = model.resize(6, reach)
+  } else {
+    expect_no_start(saving_options(reach: reach), 2, misfits.map(part => part[..]))
+  }
+
+  restart(reach: model.reach)
+  expect read_cart() == expected_cart(model)
 }
 
 test "each station hears just what the model says" (seed: u64) with scenarios {
@@ -705,5 +734,143 @@ test "the server doesn't start on a folder that it can't make or write" with sce
     }
 
     expect_no_start(saving_options(), 1, ["cart"])
+  })
+}
+
+test "through restarts, each station hears just what the model says" (seed: u64) with scenarios {
+  with_saving_server(() => { _ = compare_with_model(seed, restarts: true) })
+}
+
+test "nobody hears of a change until it's on disk" with scenarios {
+  with_saving_server(() => {
+    crowd_station_one()
+    join("c", 4)
+    set_disk_fault(:slow(20s))
+    expect send("a", "CLAIM seal URGENT\n") == ""
+    expect receive("b") == ""
+    expect send("c", "CLAIM seal\n") == ""
+    expect send("checker", "CART\n") == ""
+    expect send("joiner", "STATION 5\n") == ""
+
+    wait(20s)
+    expect receive("a") == "SLOT seal 2\n"
+    expect receive("b") == "MOVED hose 2 3\n"
+    expect receive("c") == "REFUSED seal taken\n"
+    expect receive("checker").contains("SLOT seal 2 1\nSLOT hose 3 2\n")
+    expect receive("joiner") == "CLAIMS 0\n"
+  })
+}
+
+test "a saved answer isn't held back by the commands that were sent with it" with scenarios {
+  with_saving_server(() => {
+    join("a", 0)
+    set_disk_fault(:slow(700ms))
+    expect send("a", "CLAIM bolt\nCLAIM nut\nCLAIM clip\n") == "SLOT bolt 0\n"
+  })
+}
+
+test "if a save fails, nobody hears of the change, and the server exits with 1" with scenarios {
+  with_saving_server(() => {
+    crowd_station_one()
+    since = checkpoint()
+    set_disk_fault(each(:full, :error), checks_next_run: false)
+    expect write_bytes("a", "CLAIM seal URGENT\n", 1m).bytes() == ""
+    expect receive("b") == ""
+    expect since.exit_codes() == [1]
+    expect since.was_logged("can't save the claims")
+
+    set_disk_fault(:ok)
+    restart()
+    expect read_cart() == "CART 3\nSLOT nut 0 1\nSLOT bolt 1 1\nSLOT hose 2 2\n"
+  })
+}
+
+test "a shutdown while a change is being saved still says goodbye" with scenarios {
+  with_saving_server(() => {
+    crowd_station_one()
+    set_disk_fault(:slow(1500ms))
+    expect send("a", "CLAIM seal URGENT\n") == ""
+    since = checkpoint()
+    send_sigterm()
+    expect since.exit_codes() == [0]
+    expect_goodbye("a", "", "SLOT seal 2\nBYE stopping\n")
+    expect_goodbye("b", "", "MOVED hose 2 3\nBYE stopping\n")
+  })
+}
+
+test "a shutdown that can't wait for the disk tells nobody of the change" with scenarios {
+  with_saving_server(() => {
+    crowd_station_one()
+    set_disk_fault(:slow(6s))
+    expect send("a", "CLAIM seal URGENT\n") == ""
+    since = checkpoint()
+    send_sigterm()
+    expect since.exit_codes() == [0]
+    for name in ["a", "b"] { expect_goodbye(name, "", "") }
+  })
+}
+
+test "whatever fails, what a station was told stays true, and a command is whole" with scenarios {
+  with_saving_server(() => {
+    crowd_station_one()
+    _ = send("b", "CLAIM pin\nCLAIM cap\nRELEASE cap\n")
+    expect send("a", "CLAIM seal URGENT\n") == "WAIT seal\n"
+    join("c", 5)
+
+    // The release lets seal bump hose, while another station claims a part.
+    steps = [("b", "RELEASE pin\n"), ("a", ""), ("c", "CLAIM clip\n")]
+    heard = simulate(() => tasks.map(steps, ((name, line)) => send(name, line)))
+    power_loss()
+    restart()
+
+    after = read_cart().lines()[1..].filter(line => line != "SLOT clip 5 5").join(", ")
+    if after != "SLOT nut 0 1, SLOT bolt 1 1, SLOT seal 2 1, SLOT hose 3 2" {
+      expect after == "SLOT nut 0 1, SLOT bolt 1 1, SLOT hose 2 2, SLOT pin 3 2, WAIT seal 1 URGENT"
+      expect not heard[0].contains("RELEASED") and not heard[1].contains("GRANTED")
+    }
+
+    if heard[2].contains("SLOT") { expect rejoin("c", 5) == "CLAIMS 1\nSLOT clip 5\n" }
+  })
+}
+
+test "whatever fails during the very first start, the next one works" with scenarios {
+  scenarios.run(main, autostart: false, () => {
+    simulate(() => restart())
+    power_loss()
+    restart()
+    expect read_cart() == "CART 0\n"
+  })
+}
+
+test "whatever fails during a start with a wider reach, no claim is lost" with scenarios {
+  with_saving_server(() => {
+    crowd_station_one()
+    expect send("a", "CLAIM clip\nCLAIM cap\n") == "WAIT clip\nWAIT cap\n"
+    kill()
+    simulate(() => restart(reach: 2))
+    power_loss()
+    restart(reach: 2)
+    expect read_cart()
+      == "CART 5\nSLOT nut 0 1\nSLOT bolt 1 1\nSLOT hose 2 2\nSLOT clip 3 1\nSLOT cap 5 1\n"
+  })
+}
+
+test "the folder doesn't keep growing as parts come and go" with scenarios {
+  with_saving_server(() => {
+    crowd_station_one()
+    _ = send("a", "CLAIM clip\nCLAIM cap\nCLAIM pin URGENT\nCLAIM clip URGENT\n")
+    before = read_cart()
+
+    // These write about 400 KB in all.
+    join("c", 5)
+    part = "x".repeat(64)
+    for _ in 0..20 {
+      expect send("c", "CLAIM {part}\nRELEASE {part}\n".repeat(100)).count("RELEASED") == 100
+      expect all_files.sum(path => read_file_bytes(path)?.size else 0) < 200 << 10
+    }
+
+    power_loss()
+    restart()
+    expect read_cart() == before
   })
 }
