@@ -9,12 +9,78 @@ pub type RestoreError =
   | misfit(Part)    // Its station or its slot is off the cart, or the slot is out of reach.
   | conflict(Part)  // It's claimed twice, or its station's line is too long. No cart saves that.
 
+spec fn fits_slot(layout: Layout, held: Claim, slot: Position) -> Bool {
+  held.station < layout.slot_count
+    and slot < layout.slot_count
+    and layout.reaches(held.station, slot)
+}
+
+spec fn has_held_misfit(layout: Layout, slots: [Claim?], part: Part) -> Bool {
+  any slot in 0..min(slots.size, max_slots) {
+    slots[slot] is some(held) and held.part == part and not fits_slot(layout, held, slot)
+  }
+}
+
+spec fn has_waiting_misfit(layout: Layout, waiting: [Claim], part: Part) -> Bool {
+  any waiter in waiting { waiter.part == part and waiter.station >= layout.slot_count }
+}
+
+spec fn has_distinct_parts(slots: [Claim?]) -> Bool {
+  every i in 0..slots.size {
+    every j in 0..slots.size {
+      if slots[i] is some(a) and slots[j] is some(b) and a.part == b.part { i == j }
+    }
+  }
+}
+
+// No part is claimed twice, and no line is too long. That's so of every cart.
+spec fn is_consistent(slots: [Claim?], waiting: [Claim]) -> Bool {
+  has_distinct_parts(slots)
+    and waiting.all_distinct(waiter => waiter.part)
+    and (every content in slots {
+      if content is some(held) { not has_part(waiting, held.part) }
+    })
+    and every station: Position { line_length(waiting, station) <= 100 }
+}
+
+// Both have the same parts in the same slots, though one may have more empty slots at its end.
+spec fn holds_the_same(a: [Claim?], b: [Claim?]) -> Bool {
+  every slot in 0..max(a.size, b.size) {
+    (if slot < a.size { a[slot] } else { none }) == (if slot < b.size { b[slot] } else { none })
+  }
+}
+
+spec fn resized(slots: [Claim?], size: Int) -> [Claim?] {
+  range_list(0, size).map(slot => if slot < slots.size { slots[slot] } else { none })
+}
+
 // Parts stay in their slots, and then the waiting claims that can be served are. The notices tell
 // of those.
 pub fn Cart.restore(layout: Layout, saved: Snapshot) -> (Cart, List<Notice>) {
+  claim terminates
+
+  // It refuses only for a reason that's true.
+  claim if fails :misfit(part) {
+    has_held_misfit(layout, saved.slots, part) or has_waiting_misfit(layout, saved.waiting, part)
+  }
+
+  claim if fails :conflict(_) { not is_consistent(saved.slots, saved.waiting) }
+
+  // No part is cut off the end of a shorter cart. The new cart has just the saved claims, but for
+  // what the notices tell, and a part moves only to make way for an urgent claim.
+  spec start = Picture { slots: resized(saved.slots, layout.slot_count), waiting: saved.waiting }
+  claim if succeeds {
+    (restored, told) = result
+    restored.rack.layout == layout
+      and holds_the_same(start.slots, saved.slots)
+      and start.replay(told) == picture_of(restored.rack, restored.waiting)
+      and start.explains_moves(layout, told)
+  }
+
   var rack = restore_rack(layout, saved.slots)
   check_waiting(rack, saved.waiting)
 
+  prove start.slots == rack.slots
   var waiting = copy saved.waiting
   notices = serve_waiting(edit rack, edit waiting)
   (Cart { rack, waiting }, notices)
@@ -22,9 +88,17 @@ pub fn Cart.restore(layout: Layout, saved: Snapshot) -> (Cart, List<Notice>) {
 
 fn restore_rack(layout: Layout, slots: [Claim?]) -> Rack {
   require slots.size <= max_slots
+  claim if succeeds {
+    result.layout == layout and holds_the_same(result.slots, slots)
+  }
+
+  claim if fails :misfit(part) { has_held_misfit(layout, slots, part) }
+  claim if fails :conflict(_) { not has_distinct_parts(slots) }
 
   var rack = Rack(layout)
   for slot, content in slots {
+    invariant rack.layout == layout and holds_the_same(rack.slots, slots[..slot])
+
     held = content else continue
     if not (layout.has(held.station) and layout.has(slot) and layout.reaches(held.station, slot)) {
       fail RestoreError.misfit(held.part)
@@ -38,8 +112,19 @@ fn restore_rack(layout: Layout, slots: [Claim?]) -> Rack {
 }
 
 fn check_waiting(rack: Rack, waiting: [Claim]) {
+  spec is_in_limit = every station: Position { line_length(waiting, station) <= 100 }
+  claim succeeds == (can_wait(rack, waiting) and is_in_limit)
+  claim if fails :misfit(part) { has_waiting_misfit(rack.layout, waiting, part) }
+  claim if fails :conflict(_) { not is_consistent(rack.slots, waiting) }
+
   var parts = Set<Part>(), line_lengths = [0; max_slots]
-  for waiter in waiting {
+  for at, waiter in waiting {
+    invariant can_wait(rack, waiting[..at])
+    invariant every part: Part { parts.has(part) == has_part(waiting[..at], part) }
+    invariant every station: Position {
+      line_lengths[station] == line_length(waiting[..at], station) and line_lengths[station] <= 100
+    }
+
     if not rack.layout.has(waiter.station) { fail RestoreError.misfit(waiter.part) }
 
     is_claimed = parts.has(waiter.part) or rack.slot_of(waiter.part) is not none
