@@ -140,6 +140,12 @@ pub fn Cart.submit(edit self, wanted: Claim) -> Outcome {
     self == old self and result.notices.is_empty()
   }
 
+  claim if result.is_repeat { self == old self }
+  claim if (old @rack).holds(wanted.part)
+      or (has_part(old @waiting, wanted.part) and not wanted.is_urgent) {
+    result.is_repeat or result.answer is :refused(_)
+  }
+
   claim if result.answer is :slot(slot) {
     slot < @rack.slots.size
       and @rack.slots[slot] is some(held)

@@ -8,18 +8,42 @@ pub type Change =
   | moved(from: Position, to: Position)  // The part in one slot went to a free one.
   | released(Part)                       // It left its slot or the queue.
 
-pub fn changes_of_claim(wanted: Claim, outcome: Outcome) -> List<Change> {
-  if outcome.is_repeat { return [] }
-  match outcome.answer {
-    :slot(slot) => changes_of_notices(outcome.notices) + [:placed(wanted, slot)]
-    :wait => [:queued(wanted)] + changes_of_notices(outcome.notices)
-    :released | :refused(_) => []
+// Decides a claim as `submit` does, and also returns what has to be saved.
+pub fn Cart.submit_with_changes(edit self, wanted: Claim) -> (Outcome, List<Change>) {
+  require @rack.layout.has(wanted.station)
+  claim leads_to(old self, result.1, self)
+
+  spec start = picture_of(@rack, @waiting)
+  outcome = @submit(wanted)
+  caused = changes_of_notices(outcome.notices)
+  proof notices_carry_over(start, outcome.notices, caused)
+  proof first_then_rest(start, :queued(wanted), caused)
+  spec marked = picture_of(old @rack, marked_by(old @waiting, wanted))
+  proof notices_carry_over(marked, outcome.notices, caused)
+  changes: List<Change> = match outcome.answer {
+    :slot(slot) if not outcome.is_repeat => caused + [:placed(wanted, slot)]
+    :wait if not outcome.is_repeat => [:queued(wanted)] + caused
+    else => []
   }
+
+  (outcome, changes)
 }
 
-pub fn changes_of_release(part: Part, outcome: Outcome) -> List<Change> {
-  if outcome.answer is not :released { return [] }
-  [:released(part)] + changes_of_notices(outcome.notices)
+// Decides a release as `release` does, and also returns what has to be saved.
+pub fn Cart.release_with_changes(
+  edit self,
+  station: Position,
+  part: Part,
+) -> (Outcome, List<Change>) {
+  claim leads_to(old self, result.1, self)
+
+  spec start = picture_of(@rack, @waiting)
+  outcome = @release(station, part)
+  if outcome.answer is not :released { return (outcome, []) }
+  caused = changes_of_notices(outcome.notices)
+  proof first_then_rest(start, :released(part), caused)
+  proof notices_carry_over(start.without(part), outcome.notices, caused)
+  (outcome, [:released(part)] + caused)
 }
 
 pub fn changes_of_notices(notices: [Notice]) -> List<Change> { notices.map(change_of) }
@@ -29,4 +53,69 @@ fn change_of(notice: Notice) -> Change {
     :granted(served, slot) => :placed(served, slot)
     :moved(move) => :moved(move.from, move.to)
   }
+}
+
+// What a change means. ledger.stet is tested against the carts that these describe.
+spec fn Picture.changed_by(self, change: Change) -> Picture? {
+  match change {
+    :queued(wanted) => {
+      waiting = if has_part(@waiting, wanted.part) {
+        @waiting.map(waiter => if waiter.part == wanted.part { wanted } else { waiter })
+      } else {
+        @waiting + [wanted]
+      }
+
+      Picture { slots: @slots, waiting }
+    }
+    :placed(held, slot) => {
+      if not @is_free(slot) { return none }
+      waiting = @waiting.filter(waiter => waiter.part != held.part)
+      Picture { slots: @slots.with_item_at(slot, held), waiting }
+    }
+    :moved(from, to) => {
+      if not (from < @slots.size and @is_free(to)) { return none }
+      Picture {
+        slots: @slots.with_item_at(to, @slots[from]).with_item_at(from, none),
+        waiting: @waiting,
+      }
+    }
+    :released(part) => @without(part)
+  }
+}
+
+spec fn Picture.changed_by_all(self, changes: [Change]) -> Picture? {
+  last = changes.last() else return self
+  (try @changed_by_all(changes[..changes.size - 1])).changed_by(last)
+}
+
+// Whether acting out the changes in order on one cart gives exactly the other.
+pub spec fn leads_to(before: Cart, changes: [Change], after: Cart) -> Bool {
+  picture_of(before.rack, before.waiting).changed_by_all(changes)
+    == picture_of(after.rack, after.waiting)
+}
+
+// The changes that are made of some notices do what those notices tell.
+proof fn notices_carry_over(start: Picture, notices: [Notice], changes: [Change]) {
+  require start.waiting.all_distinct(waiter => waiter.part)
+  require changes == notices.map(change_of)
+  claim if start.replay(notices) is some(end) {
+    start.changed_by_all(changes) == end and end.waiting.all_distinct(waiter => waiter.part)
+  }
+
+  last = notices.last() else return
+  earlier = notices[..notices.size - 1]
+  notices_carry_over(start, earlier, changes[..changes.size - 1])
+  if start.replay(earlier) is some(then)
+      and last is :granted(served, _)
+      and then.waiting.find_where(waiter => waiter.station == served.station) is some(at) {
+    filter_drops_one(then.waiting, at)
+  }
+}
+
+proof fn first_then_rest(start: Picture, first: Change, rest: [Change]) {
+  claim if start.changed_by(first) is some(next) {
+    start.changed_by_all([first] + rest) == next.changed_by_all(rest)
+  }
+
+  if not rest.is_empty() { first_then_rest(start, first, rest[..rest.size - 1]) }
 }

@@ -1,12 +1,12 @@
 import random
-import ./cart { Cart, changes_of_claim, changes_of_release }
+import ./cart { Cart }
 import ./layout { Layout }
 import ./model { Model, Step }
 
 fn take_step(edit cart: Cart, step: Step) -> List<Change> {
   match step {
-    :submit(wanted) => changes_of_claim(wanted, cart.submit(wanted))
-    :release(station, part) => changes_of_release(part, cart.release(station, part))
+    :submit(wanted) => cart.submit_with_changes(wanted).1
+    :release(station, part) => cart.release_with_changes(station, part).1
   }
 }
 

@@ -1,7 +1,7 @@
 // The one task that owns the cart, and decides every station's commands in order of arrival.
 import tasks { UnitId }
 import server/mailbox
-import ./cart { Cart, Notice, Outcome, changes_of_claim, changes_of_release }
+import ./cart { Cart, Notice, Outcome, leads_to }
 import ./journal { Journal }
 import ./layout { Position }
 import ./outbox { Outboxes }
@@ -57,16 +57,24 @@ fn run_command(edit cart: Cart, station: Position, command: Command) {
   claim Outboxes.post called
   claim before Outboxes.post(receiver, _) { Outboxes.post called or receiver == station }
 
+  // All that the command changes goes into one record, before anything is posted.
+  claim Journal.record.calls.size <= 1
+  claim before Outboxes.post(_, _) { command is :list or Journal.record called }
+  claim if command is :list {
+    cart == old cart and Journal.record never called
+  } else {
+    any Journal.record(changes) returned _ { leads_to(old cart, changes, cart) }
+  }
+
   match command {
     :submit(part, is_urgent) => {
-      wanted = Claim { part, station, is_urgent }
-      outcome = cart.submit(wanted)
-      Journal.record(changes_of_claim(wanted, outcome))
+      (outcome, changes) = cart.submit_with_changes(Claim { part, station, is_urgent })
+      Journal.record(changes)
       report(station, part, outcome)
     }
     :release(part) => {
-      outcome = cart.release(station, part)
-      Journal.record(changes_of_release(part, outcome))
+      (outcome, changes) = cart.release_with_changes(station, part)
+      Journal.record(changes)
       report(station, part, outcome)
     }
     :list => Outboxes.post(station, protocol.listing(cart.claims_of(station)))

@@ -61,7 +61,7 @@ spec fn Picture.without(self, part: Part) -> Picture {
   }
 }
 
-proof fn filter_drops_one(waiting: [Claim], at: Size) {
-  require at < waiting.size and waiting.all_distinct(waiter => waiter.part)
+proof fn filter_drops_one(waiting: [Claim], at: Int) {
+  require 0 <= at < waiting.size and waiting.all_distinct(waiter => waiter.part)
   claim waiting.filter(waiter => waiter.part != waiting[at].part) == waiting.without(at)
 }
