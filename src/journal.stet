@@ -33,14 +33,23 @@ pub data OnDisk {}
 
 pub OnDisk is Journal {
   fn record(self, changes: [Change]) {
+    claim wal.write.calls.size <= 1
+    claim if not changes.is_empty() { wal.write returned _ }
+
     if changes.is_empty() { return }
     _ = wal.write(encode(changes)) catch e { quit_unsaved("{e}") }
     Recorded.apply(changes)
   }
 
-  fn latest(self) -> Int? { wal.last_seq() }
+  fn latest(self) -> Int? {
+    claim result is some(number) and wal.last_seq() returned number
+
+    wal.last_seq()
+  }
 
   fn wait_for(self, number: Int) -> Journal.wait_for {
+    claim if result is :saved { wal.wait_synced(number) returned true }
+
     if wal.wait_synced(number) { return :saved }
     if tasks.is_canceled() { return :interrupted }
     quit_unsaved("the disk didn't confirm the write")

@@ -32,6 +32,9 @@ pub fn handle_connection(edit connection: listener.Connection, layout: Layout) {
 
 // The listing is this connection's own copy, so the cart's owner never waits for the reader.
 fn send_cart(edit connection: listener.Connection) {
+  claim before listener.Connection.send(_, _) { wait_until_saved returned _ }
+  claim before ask_owner(_) { wait_until_saved never called }
+
   connection.reserve_memory(cart_listing_memory)
   listing = ask_owner(:list_cart)
   wait_until_saved(edit connection)
@@ -39,6 +42,15 @@ fn send_cart(edit connection: listener.Connection) {
 }
 
 fn serve_station(edit connection: listener.Connection, station: Position) {
+  // Whatever is taken from the outbox is sent only after a wait for the disk that began later.
+  claim before listener.Connection.send(_, _) {
+    wait_until_saved.calls.size == Outboxes.collect.calls.size and wait_until_saved never failed
+  }
+
+  claim before wait_until_saved(_) {
+    wait_until_saved.calls.size + 1 == Outboxes.collect.calls.size
+  }
+
   session = tasks.current_unit()
   _ = ask_owner(:from_station(Request { station, session, action: :join }))
 
@@ -66,6 +78,12 @@ fn serve_station(edit connection: listener.Connection, station: Position) {
 
 // Waits until every change so far is on disk, so that no crash can undo what's about to be sent.
 fn wait_until_saved(edit connection: listener.Connection) {
+  claim if succeeds {
+    any Journal.latest() returned number {
+      if number is some(awaited) { Journal.wait_for(awaited) returned :saved }
+    }
+  }
+
   latest = Journal.latest() else return
   connection.flush()  // Earlier answers needn't wait for this one.
   if Journal.wait_for(latest) is not :saved { fail listener.EndReason.aborted }
