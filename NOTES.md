@@ -1,7 +1,7 @@
 # Notes
 
 ## Open questions
-None.
+- **When has a `CART` reader stalled?** The ticket says that one that keeps reading gets the whole cart. TCP shows progress only every 100 to 360 KB, so a very slow reader looks like a stalled one. Here it's dropped after 10 minutes with no progress, which lets through anyone who reads 1 KB a second. The alternative is never to drop it, but stalled readers could then take up all the connections, and keep stations out.
 
 ## Rules that must always hold
 1. No slot ever holds two parts, and no part holds more than one slot.
@@ -28,6 +28,8 @@ None.
 - A listing has the held parts by slot, and then the waiting ones, oldest first.
 - While the server has no room for another connection, even a station that's reconnecting gets `BYE busy`.
 - Claims never expire. To clear those of a dead station, connect as that station and release them.
-- A station may be silent for as long as it likes. A connection is closed if it's silent for 60 s before its first line or partway through a line, accepts no output for 60 s, falls 256 KB behind, or sends a line over 256 bytes.
+- A station may be silent for as long as it likes. A connection is closed if it's silent for 60 s before its first line or partway through a line, accepts no output for 60 s (10 minutes after `CART`), falls 256 KB behind, or sends a line over 256 bytes.
 - Claims that a new size or reach lets the server serve are saved as served before it listens, so the old size or reach may no longer fit.
 - `CART` needs no sign-in, and whatever follows it on its connection is ignored.
+- A save has failed if the disk refuses the write, keeps refusing to sync it for a second, or takes 30 s over it. If only the compacting of the log fails, that's reported on standard error and tried again later, since no change is lost.
+- If a shutdown can't wait for a slow disk, connections with unsent lines are closed with no `BYE`.

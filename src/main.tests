@@ -490,24 +490,39 @@ test "nothing after CART is carried out" with scenarios {
   })
 }
 
+// Fills the cart until its listing is more than the network holds, and has "slow" ask for that and
+// stop reading. Returns the whole listing, and what "slow" has read of it.
+fn stall_cart_reader() -> (Text, Text) {
+  for station in 0..16 {
+    join("s{station}", station)
+    claims = List.filled_by(101, n => "CLAIM {(station * 101 + n).zero_pad(64)}\n")
+    _ = send("s{station}", claims.join(""))
+  }
+
+  whole = read_cart()
+  expect whole.lines().size == 1 + 16 * 101
+  first = write_bytes("slow", "CART\n", 0s).bytes().utf8_lossy()
+  expect first.size < whole.size
+  wait(1s)
+  (whole, first)
+}
+
 test "a CART reader that stalls delays nobody, and gets the cart as it was" with scenarios {
   with_server(slots: 16, reach: 0, () => {
-    for station in 0..16 {
-      join("s{station}", station)
-      claims = List.filled_by(101, n => "CLAIM {(station * 101 + n).zero_pad(64)}\n")
-      _ = send("s{station}", claims.join(""))
-    }
-
-    before = read_cart()
-    expect before.lines().size == 1 + 16 * 101
-    first = write_bytes("slow", "CART\n", 0s)
-    expect first.bytes().size < before.size
-    wait(1s)
-
+    (whole, first) = stall_cart_reader()
     last_part = (16 * 101 - 1).zero_pad(64)
     expect send("s15", "RELEASE {last_part}\n") == "RELEASED {last_part}\n"
-    wait(50s)
-    expect first.bytes().utf8_lossy() + receive("slow") == before
+    wait(9m)
+    expect first + receive("slow") == whole
+  })
+}
+
+test "a CART reader that stalls for over 10 minutes is dropped" with scenarios {
+  with_server(slots: 16, reach: 0, () => {
+    (whole, first) = stall_cart_reader()
+    wait(11m)
+    rest = write_bytes("slow", "", 1s)
+    expect rest.is_closed() and first.size + rest.bytes().size < whole.size
   })
 }
 

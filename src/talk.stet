@@ -19,6 +19,11 @@ pub const options: listener.Options = listener.Options {
 // The largest cart's listing is about 2 MB, and it's copied on its way from the owner.
 const cart_listing_memory = 5 << 20
 
+// TCP shows a reader's progress only every 100 KB or more, so within the usual 60 s, one that reads
+// 2 KB a second looks stalled. There's still a limit, since stalled readers would fill the
+// listener.
+const cart_write_timeout = 10m
+
 // A bad line closes the connection, since the client may be speaking some other protocol.
 pub fn handle_connection(edit connection: listener.Connection, layout: Layout) {
   connection.mark_idle()
@@ -35,6 +40,7 @@ fn send_cart(edit connection: listener.Connection) {
   claim before listener.Connection.send(_, _) { wait_until_saved returned _ }
   claim before ask_owner(_) { wait_until_saved never called }
 
+  connection.write_timeout = cart_write_timeout
   connection.reserve_memory(cart_listing_memory)
   listing = ask_owner(:list_cart)
   wait_until_saved(edit connection)
