@@ -55,7 +55,7 @@ fn change_of(notice: Notice) -> Change {
   }
 }
 
-// What a change means. ledger.stet is tested against the carts that these describe.
+// What a change means, for the proofs. It's none if that couldn't have happened.
 spec fn Picture.changed_by(self, change: Change) -> Picture? {
   match change {
     :queued(wanted) => {
