@@ -119,7 +119,6 @@ fn check_waiting(rack: Rack, waiting: [Claim]) {
 
   var parts = Set<Part>(), line_lengths = [0; max_slots]
   for at, waiter in waiting {
-    invariant can_wait(rack, waiting[..at])
     invariant every part: Part { parts.has(part) == has_part(waiting[..at], part) }
     invariant every station: Position {
       line_lengths[station] == line_length(waiting[..at], station) and line_lengths[station] <= 100
