@@ -11,6 +11,7 @@ pub type Change =
 // Decides a claim as `submit` does, and also returns what has to be saved.
 pub fn Cart.submit_with_changes(edit self, wanted: Claim) -> (Outcome, List<Change>) {
   require @rack.layout.has(wanted.station)
+  claim Cart.submit.calls.size == 1 and any Cart.submit(_, _) returned told { result.0 == told }
   claim leads_to(old self, result.1, self)
 
   spec start = picture_of(@rack, @waiting)
@@ -35,6 +36,8 @@ pub fn Cart.release_with_changes(
   station: Position,
   part: Part,
 ) -> (Outcome, List<Change>) {
+  claim Cart.release.calls.size == 1
+    and any Cart.release(_, _, _) returned told { result.0 == told }
   claim leads_to(old self, result.1, self)
 
   spec start = picture_of(@rack, @waiting)
