@@ -1,7 +1,7 @@
 # Notes
 
 ## Open questions
-- **When has a `CART` reader stalled?** The ticket says that one that keeps reading gets the whole cart. TCP shows progress only every 100 to 360 KB, so a very slow reader looks like a stalled one. Here it's dropped after 10 minutes with no progress, which lets through anyone who reads 1 KB a second. The alternative is never to drop it, but stalled readers could then take up all the connections, and keep stations out.
+- **Should an urgent claim pass its own station's waiting normal claims?** The ticket puts an urgent claim before a normal one, and speaks of who goes first among stations. SPEC.md and rule 5 keep each station's waiting claims in order, and the ticket doesn't lift that. So an urgent claim that waits behind its station's normal one can't be served yet. That normal claim takes its turn as a normal one, and another station's older normal claim may go before both. The alternatives are to let the urgent claim pass, which changes rule 5, or to give the claims ahead of it an urgent claim's turn, which would let a normal claim go before another station's urgent one.
 
 ## Rules that must always hold
 1. No slot ever holds two parts, and no part holds more than one slot.
@@ -10,17 +10,19 @@
 4. A normal claim never moves anyone's part.
 5. My waiting claims are served in the order that I made them.
 6. I never wait while a slot within my reach is free.
-7. With `--data`, whatever I've been told about my claims is still true after a crash and a restart, unless a later command, or a change of size or reach, changed it by the usual rules.
-8. With `--data`, no line reports or depends on a change until it's safely on disk, and all that one command causes is saved together or not at all.
-9. Rules 1 to 6 hold for a restored cart, from the moment that the server listens.
-10. The server never starts with an empty cart in place of saved claims that it can't use.
+7. A normal claim is never granted a slot while an urgent claim could be served in its place, by a free slot or a bump. By rule 5, only the first of a station's waiting claims can be served.
+8. With `--data`, whatever I've been told about my claims is still true after a crash and a restart, unless a later command, or a change of size or reach, changed it by the usual rules.
+9. With `--data`, no line reports or depends on a change until it's safely on disk, and all that one command causes is saved together or not at all.
+10. Rules 1 to 7 hold for a restored cart, from the moment that the server listens. Rules 5 and 7 also hold for the claims that are served as it starts.
+11. The server never starts with an empty cart in place of saved claims that it can't use.
 
 ## Other rules
 - Of two free slots that are equally near, the lower number is chosen.
 - A bump takes the nearest slot whose part can move, and that part goes to the free slot nearest its own station. An urgent part can be bumped too. One bump moves one part, and never a chain of them.
 - A new urgent claim that can bump does so at once, ahead of its station's waiting normal claims, since it never waits. It doesn't pass a waiting urgent one.
 - An urgent claim that can't bump waits, keeps its turn, and bumps later if it's first at its station and a part can move.
-- Among stations, the oldest claim that can be served goes first, urgent or not.
+- Among stations, the oldest urgent claim that can be served goes first, and if there's none, the oldest normal one. That's decided afresh after each grant. Age counts from when a claim was made, even if it was marked urgent later.
+- An urgent claim that can't be served holds up no other station, and no slot is kept for it. A run of urgent claims can keep a normal one waiting for any length of time.
 - Marking a waiting claim urgent is answered with `WAIT`, and `GRANTED` follows at once if it's first at its station and can bump. Repeating it without `URGENT` leaves it urgent.
 - A name means one physical part, so while one station has claimed it, another's claim is refused, even if it's urgent.
 - With 100 claims waiting, a station's next one that would wait is refused, even if it's urgent.
