@@ -346,14 +346,15 @@ fn serve_waiting(edit rack: Rack, edit waiting: List<Claim>) -> List<Notice> {
     invariant start.replay(notices) == picture_of(rack, waiting)
     invariant start.explains_moves(rack.layout, notices)
 
-    (served, placement) = serve_oldest(edit rack, edit waiting) else return notices
+    (served, placement) = serve_next(edit rack, edit waiting) else return notices
     notices.append(bump_notices(placement))
     notices.push(:granted(served, placement.slot))
   }
 }
 
-// Serves the oldest claim that can have a slot, among those that are first at their station.
-fn serve_oldest(edit rack: Rack, edit waiting: List<Claim>) -> (Claim, Placement)? {
+// Of the claims that are first at their station and can have a slot, serves the oldest urgent one,
+// or else the oldest normal one.
+fn serve_next(edit rack: Rack, edit waiting: List<Claim>) -> (Claim, Placement)? {
   proved require can_wait(rack, waiting)
   claim can_wait(rack, waiting) and rack.layout == old rack.layout
   claim if result is none {
@@ -375,29 +376,28 @@ fn serve_oldest(edit rack: Rack, edit waiting: List<Claim>) -> (Claim, Placement
     }
   }
 
-  var has_had_turn = [false; max_slots]
-  for at in 0..waiting.size {
-    invariant every i in 0..at { has_had_turn[waiting[i].station] }
-    invariant every other in 0..max_slots {
-      if has_had_turn[other] {
-        not rack.has_room_for(other) and any i in 0..at { waiting[i].station == other }
+  firsts = firsts_in_line(waiting)
+  for is_urgent in [true, false] {
+    for at in firsts {
+      if waiting[at].is_urgent == is_urgent and rack.place(waiting[at]) is some(placement) {
+        return (waiting.remove(at), placement)
       }
     }
-
-    // Only a station's first claim gets a turn, and an urgent one that's passed over can't bump.
-    invariant every i in 0..at {
-      if waiting[i].is_urgent and is_first_in_line(waiting, i) {
-        not rack.can_bump_for(waiting[i].station)
-      }
-    }
-
-    station = waiting[at].station
-    if has_had_turn[station] { continue }
-    if rack.place(waiting[at]) is some(placement) { return (waiting.remove(at), placement) }
-    has_had_turn[station] = true
   }
 
   none
+}
+
+// Where each station's first claim is in `waiting`, oldest first.
+fn firsts_in_line(waiting: [Claim]) -> List<Int> {
+  var firsts = List<Int>(), has_first = [false; max_slots]
+  for at, waiter in waiting {
+    if has_first[waiter.station] { continue }
+    has_first[waiter.station] = true
+    firsts.push(at)
+  }
+
+  firsts
 }
 
 // The station's parts that hold a slot, by slot, and then those that wait, oldest first.

@@ -87,6 +87,34 @@ test "one release serves a normal claim, and then the urgent one behind it" {
   expect cart.claims_of(2) == [("hose", :slot(3))]
 }
 
+test "an urgent claim behind its station's normal one passes nobody until it's first" {
+  var cart = Cart(Layout { slot_count: 3, reach: 1 })
+  for part in ["a", "b", "c"] { _ = cart.ask(0, part) }
+  for part in ["nut", "pin"] { _ = cart.ask(1, part) }
+  _ = cart.ask(2, "cap")
+  _ = cart.ask(1, "clip")
+  _ = cart.ask(2, "seal", is_urgent: true)
+
+  // The three normal claims are served by age, and only then does seal pass clip.
+  for part in ["a", "b", "c"] { _ = cart.release(0, part) }
+  expect cart.rack.slots.map(content => content?.part) == ["nut", "pin", "cap"]
+  _ = cart.release(1, "nut")
+  expect cart.claims_of(2) == [("seal", :slot(0)), ("cap", :slot(2))]
+}
+
+test "an older urgent claim that has to bump goes before a newer one that reaches the slot" {
+  var cart = Cart(Layout { slot_count: 6, reach: 1 })
+  _ = cart.ask(2, "hose")
+  for part in ["bolt", "nut"] { _ = cart.ask(1, part) }
+  for part in ["a", "b", "c"] { _ = cart.ask(4, part) }
+  _ = cart.ask(1, "seal", is_urgent: true)
+  _ = cart.ask(4, "cap", is_urgent: true)
+
+  _ = cart.release(4, "b")
+  expect (cart.rack.slot_of("seal"), cart.rack.slot_of("hose")) == (2, 3)
+  expect cart.waiting == [Claim { part: "cap", station: 4, is_urgent: true }]
+}
+
 fn Cart.snapshot(self) -> Snapshot { Snapshot { slots: @rack.slots, waiting: @waiting } }
 
 test "a wider reach serves waiting claims, bumps included, and moves nothing else" {

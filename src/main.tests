@@ -160,6 +160,78 @@ test "a waiting claim can be marked urgent, and keeps its turn" with scenarios {
   })
 }
 
+// Connects the three stations of a cart with three slots, and has station 0 take them all.
+fn fill_three_slots() {
+  for station in 0..3 { join("s{station}", station) }
+  expect send("s0", "CLAIM a\nCLAIM b\nCLAIM c\n") == "SLOT a 0\nSLOT b 1\nSLOT c 2\n"
+}
+
+test "a freed slot goes to an urgent claim before an older normal one" with scenarios {
+  with_server(slots: 3, () => {
+    fill_three_slots()
+    expect send("s1", "CLAIM nut\n") == "WAIT nut\n"
+    expect send("s2", "CLAIM seal URGENT\n") == "WAIT seal\n"
+
+    expect send("s0", "RELEASE a\n") == "RELEASED a\n"
+    expect (receive("s1"), receive("s2")) == ("", "GRANTED seal 0\n")
+    expect send("s0", "RELEASE b\n") == "RELEASED b\n"
+    expect (receive("s1"), receive("s2")) == ("GRANTED nut 1\n", "")
+  })
+}
+
+test "a claim that's marked urgent goes before an older normal one" with scenarios {
+  with_server(slots: 3, () => {
+    fill_three_slots()
+    expect send("s1", "CLAIM nut\n") == "WAIT nut\n"
+    expect send("s2", "CLAIM cap\nCLAIM cap URGENT\n") == "WAIT cap\nWAIT cap\n"
+
+    expect send("s0", "RELEASE c\n") == "RELEASED c\n"
+    expect receive("s2") == "GRANTED cap 2\n"
+    expect send("s1", "LIST\n") == "CLAIMS 1\nWAIT nut\n"
+  })
+}
+
+test "an urgent claim's age counts from when it was made, not marked" with scenarios {
+  with_server(slots: 3, () => {
+    fill_three_slots()
+    expect send("s2", "CLAIM cap\n") == "WAIT cap\n"
+    expect send("s1", "CLAIM pin URGENT\n") == "WAIT pin\n"
+    expect send("s2", "CLAIM cap URGENT\n") == "WAIT cap\n"
+
+    expect send("s0", "RELEASE b\n") == "RELEASED b\n"
+    expect (receive("s1"), receive("s2")) == ("", "GRANTED cap 1\n")
+    expect send("s0", "RELEASE a\n") == "RELEASED a\n"
+    expect (receive("s1"), receive("s2")) == ("GRANTED pin 0\n", "")
+  })
+}
+
+// Fills the cart. Station 4's cap then waits, and after it station 1's urgent seal.
+fn queue_cap_and_urgent_seal() {
+  crowd_station_one()
+  join("c", 4)
+  expect send("c", "CLAIM a\nCLAIM b\nCLAIM c\nCLAIM cap\n")
+    == "SLOT a 4\nSLOT b 3\nSLOT c 5\nWAIT cap\n"
+  expect send("a", "CLAIM seal URGENT\n") == "WAIT seal\n"
+}
+
+test "an urgent claim bumps a part into a freed slot before a normal one gets it" with scenarios {
+  with_server(() => {
+    queue_cap_and_urgent_seal()
+    expect send("c", "RELEASE b\n") == "RELEASED b\n"
+    expect receive("b") == "MOVED hose 2 3\n"
+    expect receive("a") == "GRANTED seal 2\n"
+  })
+}
+
+test "an urgent claim that can't use a freed slot holds up no other station" with scenarios {
+  with_server(() => {
+    queue_cap_and_urgent_seal()
+    expect send("c", "RELEASE a\n") == "RELEASED a\nGRANTED cap 4\n"
+    expect receive("b") == ""
+    expect send("a", "LIST\n") == "CLAIMS 3\nSLOT nut 0\nSLOT bolt 1\nWAIT seal\n"
+  })
+}
+
 test "a bump and a claim that race for the last free slot don't both get it" with scenarios {
   with_server(() => {
     crowd_station_one()

@@ -54,19 +54,22 @@ fn Model.seat(edit self, at: Int, edit notices: List<Notice>) -> Position? {
   none
 }
 
-fn Model.settle(edit self) -> List<Notice> {
-  var notices = List<Notice>(), at = 0
-  while at < @entries.size {
-    is_next = @entries[at].slot is none and @ahead_of(at).is_empty()
-    if is_next and @seat(at, edit notices) is some(slot) {
-      notices.push(:granted(@entries[at].wanted, slot))
-      at = 0
-    } else {
-      at += 1
-    }
-  }
+// Whether this entry is next in its station's line, and would get a slot if it were tried now.
+fn Model.could_serve(self, at: Int) -> Bool {
+  if @entries[at].slot is not none or not @ahead_of(at).is_empty() { return false }
+  var trial = copy self, unsent = List<Notice>()
+  trial.seat(at, edit unsent) is not none
+}
 
-  notices
+// When more than one claim could be served, an urgent one goes first, and then the oldest.
+fn Model.settle(edit self) -> List<Notice> {
+  var notices = List<Notice>()
+  loop {
+    ready = List.filled_by(@entries.size, at => at).filter(at => @could_serve(at))
+    next = ready.min_by(at => (not @entries[at].wanted.is_urgent, at)) else return notices
+    slot = @seat(next, edit notices) else panic("it could be served")
+    notices.push(:granted(@entries[next].wanted, slot))
+  }
 }
 
 // Unlike the cart, this settles after a new claim too, which shows that there's never a need to.
