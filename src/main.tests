@@ -702,8 +702,8 @@ fn saving_options(slots: Int = 6, reach: Int = 1, port: Int = 8090) -> List<Text
   ["--listen", "127.0.0.1:{port}", "--slots", "{slots}", "--reach", "{reach}", "--data", "cart"]
 }
 
-fn with_saving_server(scenario: fn()) {
-  options = saving_options()
+fn with_saving_server(slots: Int = 6, scenario: fn()) {
+  options = saving_options(slots)
   scenarios.run(main, settings: options.map(option => option[..]), scenario)
 }
 
@@ -776,6 +776,35 @@ test "the cart is kept through kills, stops and a change of reach" with scenario
     var rng = random.new(7)
     damage(all_files, contents => contents.map(_ => u8(rng.below(256))))
     expect_no_start(saving_options(reach: 2), 1, ["damaged"])
+  })
+}
+
+// Fills three slots, and kills the server once nut and then the urgent seal are waiting.
+fn kill_with_nut_and_urgent_seal() {
+  fill_three_slots()
+  expect send("s1", "CLAIM nut\n") == "WAIT nut\n"
+  expect send("s2", "CLAIM seal URGENT\n") == "WAIT seal\n"
+  kill()
+}
+
+test "after a restart, an urgent claim is listed by its age and still goes first" with scenarios {
+  with_saving_server(slots: 3, () => {
+    kill_with_nut_and_urgent_seal()
+    restart(slots: 3)
+    expect read_cart()
+      == "CART 5\nSLOT a 0 0\nSLOT b 1 0\nSLOT c 2 0\nWAIT nut 1\nWAIT seal 2 URGENT\n"
+
+    for station in 0..3 { _ = rejoin("s{station}", station) }
+    expect send("s0", "RELEASE b\n") == "RELEASED b\n"
+    expect (receive("s1"), receive("s2")) == ("", "GRANTED seal 1\n")
+  })
+}
+
+test "a start with a longer cart gives the new slot to an urgent claim first" with scenarios {
+  with_saving_server(slots: 3, () => {
+    kill_with_nut_and_urgent_seal()
+    restart(slots: 4, reach: 2)
+    expect read_cart() == "CART 5\nSLOT a 0 0\nSLOT b 1 0\nSLOT c 2 0\nSLOT seal 3 2\nWAIT nut 1\n"
   })
 }
 
