@@ -377,21 +377,59 @@ fn serve_next(edit rack: Rack, edit waiting: List<Claim>) -> (Claim, Placement)?
   }
 
   firsts = firsts_in_line(waiting)
-  for is_urgent in [true, false] {
-    for at in firsts {
-      if waiting[at].is_urgent == is_urgent and rack.place(waiting[at]) is some(placement) {
-        return (waiting.remove(at), placement)
-      }
+  for tried, at in firsts {
+    invariant rack == old rack
+    invariant every i in firsts[..tried] {
+      if waiting[i].is_urgent { not has_way_in(rack, waiting[i]) }
     }
+
+    if not waiting[at].is_urgent { continue }
+    if rack.place(waiting[at]) is some(placement) { return (waiting.remove(at), placement) }
+  }
+
+  for tried, at in firsts {
+    invariant rack == old rack
+    invariant every i in firsts[..tried] { not has_way_in(rack, waiting[i]) }
+
+    if waiting[at].is_urgent { continue }
+    if rack.place(waiting[at]) is some(placement) { return (waiting.remove(at), placement) }
   }
 
   none
 }
 
+spec fn has_way_in(rack: Rack, wanted: Claim) -> Bool {
+  rack.has_room_for(wanted.station) or (wanted.is_urgent and rack.can_bump_for(wanted.station))
+}
+
 // Where each station's first claim is in `waiting`, oldest first.
 fn firsts_in_line(waiting: [Claim]) -> List<Int> {
+  claim every at in result { is_first_in_line(waiting, at) }
+  claim every at in 0..waiting.size {
+    if is_first_in_line(waiting, at) { result.has(at) }
+  }
+
+  claim every waiter in waiting {
+    any at in result { waiting[at].station == waiter.station }
+  }
+
+  claim result.is_sorted()
+
   var firsts = List<Int>(), has_first = [false; max_slots]
   for at, waiter in waiting {
+    invariant firsts.is_sorted()
+    invariant every first in firsts { first < at and is_first_in_line(waiting, first) }
+    invariant every i in 0..at {
+      if is_first_in_line(waiting, i) { firsts.has(i) }
+    }
+
+    invariant every i in 0..at { has_first[waiting[i].station] }
+    invariant every station in 0..max_slots {
+      if has_first[station] {
+        any first in firsts { waiting[first].station == station }
+      }
+    }
+
     if has_first[waiter.station] { continue }
     has_first[waiter.station] = true
     firsts.push(at)
