@@ -1,7 +1,7 @@
 // Answers each claim with a slot, a wait or a refusal, and serves the waiting ones in turn.
 must not panic
 
-part changes, replay, restore
+part changes, replay, restore, turns
 
 import ./layout { Layout, Position, max_slots }
 import ./rack { Claim, Move, Part, Placement, Rack }
@@ -158,6 +158,7 @@ pub fn Cart.submit(edit self, wanted: Claim) -> Outcome {
   claim if has_part(old @waiting, wanted.part) {
     start.replay(result.notices) == picture_of(@rack, @waiting)
       and start.explains_moves(@rack.layout, result.notices)
+      and start.serves_in_turn(@rack.layout, result.notices)
   }
 
   // A station that repeats its claim is told how it stands. No station can take over another's.
@@ -219,6 +220,13 @@ pub fn Cart.submit(edit self, wanted: Claim) -> Outcome {
   claim if is_new and result.answer is :slot(_) {
     every waiter in old @waiting {
       if waiter.station == wanted.station { wanted.is_urgent and not waiter.is_urgent }
+    }
+  }
+
+  // Nor does it take a slot from a waiting claim that could have been served.
+  claim if is_new and result.answer is :slot(_) {
+    every at in 0..(old @waiting).size {
+      not picture_of(old @rack, old @waiting).can_serve(@rack.layout, at)
     }
   }
 
@@ -287,6 +295,7 @@ pub fn Cart.release(edit self, station: Position, part: Part) -> Outcome {
   claim if result.answer is :released {
     vacated.replay(result.notices) == picture_of(@rack, @waiting)
       and vacated.explains_moves(@rack.layout, result.notices)
+      and vacated.serves_in_turn(@rack.layout, result.notices)
   }
 
   if @rack.slot_of(part) is some(slot) {
@@ -335,6 +344,8 @@ fn serve_waiting(edit rack: Rack, edit waiting: List<Claim>) -> List<Notice> {
   spec start = picture_of(old rack, old waiting)
   claim start.replay(result) == picture_of(rack, waiting)
   claim start.explains_moves(rack.layout, result)
+  claim start.serves_in_turn(rack.layout, result)
+  claim start.spares_urgent_claims(rack.layout, result)
 
   var notices = List<Notice>()
   loop {
@@ -345,6 +356,8 @@ fn serve_waiting(edit rack: Rack, edit waiting: List<Claim>) -> List<Notice> {
     invariant every waiter in waiting { (old waiting).has(waiter) }
     invariant start.replay(notices) == picture_of(rack, waiting)
     invariant start.explains_moves(rack.layout, notices)
+    invariant start.serves_in_turn(rack.layout, notices)
+    invariant start.spares_urgent_claims(rack.layout, notices)
 
     (served, placement) = serve_next(edit rack, edit waiting) else return notices
     notices.append(bump_notices(placement))
@@ -376,6 +389,21 @@ fn serve_next(edit rack: Rack, edit waiting: List<Claim>) -> (Claim, Placement)?
     }
   }
 
+  claim if result is some((served, _)) {
+    picture_of(old rack, old waiting).is_turn_of(rack.layout, served)
+  }
+
+  spec start = picture_of(rack, waiting)
+  prove every station: Position {
+    start.has_room_for(rack.layout, station) == rack.has_room_for(station)
+  }
+
+  prove every at in 0..waiting.size {
+    if start.can_serve(rack.layout, at) {
+      is_first_in_line(waiting, at) and has_way_in(rack, waiting[at])
+    }
+  }
+
   firsts = firsts_in_line(waiting)
   for tried, at in firsts {
     invariant rack == old rack
@@ -384,6 +412,10 @@ fn serve_next(edit rack: Rack, edit waiting: List<Claim>) -> (Claim, Placement)?
     }
 
     if not waiting[at].is_urgent { continue }
+    prove every other in 0..at {
+      if waiting[other].is_urgent { not start.can_serve(rack.layout, other) }
+    }
+
     if rack.place(waiting[at]) is some(placement) { return (waiting.remove(at), placement) }
   }
 
@@ -392,6 +424,10 @@ fn serve_next(edit rack: Rack, edit waiting: List<Claim>) -> (Claim, Placement)?
     invariant every i in firsts[..tried] { not has_way_in(rack, waiting[i]) }
 
     if waiting[at].is_urgent { continue }
+    prove every other, rival in waiting {
+      if rival.is_urgent or other < at { not start.can_serve(rack.layout, other) }
+    }
+
     if rack.place(waiting[at]) is some(placement) { return (waiting.remove(at), placement) }
   }
 
