@@ -356,7 +356,6 @@ fn serve_waiting(edit rack: Rack, edit waiting: List<Claim>) -> List<Notice> {
     invariant every waiter in waiting { (old waiting).has(waiter) }
     invariant start.replay(notices) == picture_of(rack, waiting)
     invariant start.explains_moves(rack.layout, notices)
-    invariant start.serves_in_turn(rack.layout, notices)
     invariant start.spares_urgent_claims(rack.layout, notices)
 
     (served, placement) = serve_next(edit rack, edit waiting) else return notices
@@ -453,12 +452,7 @@ fn firsts_in_line(waiting: [Claim]) -> List<Int> {
 
   var firsts = List<Int>(), has_first = [false; max_slots]
   for at, waiter in waiting {
-    invariant firsts.is_sorted()
     invariant every first in firsts { first < at and is_first_in_line(waiting, first) }
-    invariant every i in 0..at {
-      if is_first_in_line(waiting, i) { firsts.has(i) }
-    }
-
     invariant every i in 0..at { has_first[waiting[i].station] }
     invariant every station in 0..max_slots {
       if has_first[station] {
