@@ -1,0 +1,20 @@
+# Reviews
+
+## 2027-01-07, at 96f8a45
+**No bug found.** All of this was tried on the built server:
+- **Rules.** 318,000 random steps against a separate model, comparing every line that each station heard. They had 3,590 bumps and 6,281 restarts, many at another size or reach, and names such as `URGENT` and `HTTP/1.1`.
+- **Callers at once.** Twelve stations competed for the same names through 200 kills and stops. No answered claim was lost, and every notice fitted what its station knew.
+- **Lines and readers.** Bad, long, blank and cut-off lines, and the 60 s timeouts. The largest `CART` listing arrived whole at 4 KB a second, and after a pause of over nine minutes.
+- **The folder.** Each file removed, zeroed, and cut or changed at each byte in use, after a kill and after a stop. Also a link to the folder, a second server, a folder moved or overwritten while in use, a file size limit, and slow and failing syncs. A real power cut wasn't tried.
+- **Size.** With 256 stations and 25,600 urgent claims waiting, a start took under 0.1 s, and so did 256 releases.
+
+### For the owner to decide
+Each of these follows README.md or NOTES.md, but could hurt a user.
+
+1. **A station's own normal claim holds up its urgent one.** This is the open question in NOTES.md.
+   - With `--slots 3 --reach 1`, station 0 holds `a`, `b` and `c`. Station 2 claims `cap`, and then station 1 claims `nut` and `seal URGENT`. Releasing `a` grants `cap`, and releasing `b` grants `nut`. So two slots in its reach go to normal claims while `seal` waits.
+   - It also misses a bump. With `--slots 6 --reach 1`, station 2 claims `hose`, station 1 claims `bolt` and `nut`, and station 4 claims `a`, `b` and `c`. Station 1 claims `clip` and `seal URGENT`, and station 4 releases `b`. Slot 3 stays empty and `seal` still waits, even if it's repeated. Yet releasing `seal` and claiming it again gets `SLOT seal 2` at once.
+2. **After a kill, damage at the log's end loses claims that were answered.** With `--slots 6 --reach 1 --data` and a new folder, station 1 claims `bolt` and `nut`, and hears `SLOT nut 0`. Kill the server, and change one byte of `nut` in the log. The server starts without `nut`, with only a line on standard error, and gives slot 0 to the next part. If the log is instead cut just before `bolt`'s record, it starts with `CART 0` and no warning. After a clean stop, such damage exits with 1. Should someone have to check the cart after a crash?
+3. **A start that fails can still change the cart.** With `--slots 6 --reach 0 --data`, station 1 claims `a` and `b`. Stop the server, and start it with `--reach 1` at an address that's in use. It exits with 1, but has given `b` slot 0, so `--reach 0` now exits with 2. Should it wait until it can listen before saving those grants?
+4. **A disconnected station's part can be bumped.** In the second case of item 1, disconnect station 2 before the last claim. `hose` moves to slot 3, and no `MOVED` is ever sent. The next listing has the new slot, but until then the station may put `hose` in the slot that's now `seal`'s.
+5. **Stalled `CART` readers can keep a station from reconnecting.** With the 512 open files that README.md suggests, the largest cart and 255 stations connected, 65 readers that read nothing made the last station get `BYE busy`. Each may stay for the ten minutes that you settled on. Should some room be kept for stations?
