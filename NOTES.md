@@ -1,7 +1,7 @@
 # Notes
 
 ## Open questions
-- **Should an urgent claim pass its own station's waiting normal claims?** The ticket puts an urgent claim before a normal one, and speaks of who goes first among stations. SPEC.md and rule 5 keep each station's waiting claims in order, and the ticket doesn't lift that. So an urgent claim that waits behind its station's normal one can't be served yet. That normal claim takes its turn as a normal one, and another station's older normal claim may go before both. The alternatives are to let the urgent claim pass, which changes rule 5, or to give the claims ahead of it an urgent claim's turn, which would let a normal claim go before another station's urgent one.
+None.
 
 ## Rules that must always hold
 1. No slot ever holds two parts, and no part holds more than one slot.
@@ -22,6 +22,7 @@
 - A new urgent claim that can bump does so at once, ahead of its station's waiting normal claims, since it never waits. It doesn't pass a waiting urgent one.
 - An urgent claim that can't bump waits, keeps its turn, and bumps later if it's first at its station and a part can move.
 - Among stations, the oldest urgent claim that can be served goes first, and if there's none, the oldest normal one. That's decided afresh after each grant. Age counts from when a claim was made, even if it was marked urgent later.
+- A waiting urgent claim doesn't pass its own station's waiting normal claims, and they don't take its turn. So another station's older normal claim may go before both.
 - An urgent claim that can't be served holds up no other station, and no slot is kept for it. A run of urgent claims can keep a normal one waiting for any length of time.
 - Marking a waiting claim urgent is answered with `WAIT`, and `GRANTED` follows at once if it's first at its station and can bump. Repeating it without `URGENT` leaves it urgent.
 - A name means one physical part, so while one station has claimed it, another's claim is refused, even if it's urgent.

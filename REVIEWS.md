@@ -9,9 +9,9 @@
 - **Size.** With 256 stations and 25,600 urgent claims waiting, a start took under 0.1 s, and so did 256 releases.
 
 ### For the owner to decide
-Each of these follows README.md or NOTES.md, but could hurt a user.
+Each of these follows README.md or NOTES.md, but could hurt a user. The owner has since settled 1, 2 and 4 as the server works, and called 3 and 5 faults.
 
-1. **A station's own normal claim holds up its urgent one.** This is the open question in NOTES.md.
+1. **A station's own normal claim holds up its urgent one.**
    - With `--slots 3 --reach 1`, station 0 holds `a`, `b` and `c`. Station 2 claims `cap`, and then station 1 claims `nut` and `seal URGENT`. Releasing `a` grants `cap`, and releasing `b` grants `nut`. So two slots in its reach go to normal claims while `seal` waits.
    - It also misses a bump. With `--slots 6 --reach 1`, station 2 claims `hose`, station 1 claims `bolt` and `nut`, and station 4 claims `a`, `b` and `c`. Station 1 claims `clip` and `seal URGENT`, and station 4 releases `b`. Slot 3 stays empty and `seal` still waits, even if it's repeated. Yet releasing `seal` and claiming it again gets `SLOT seal 2` at once.
 2. **After a kill, damage at the log's end loses claims that were answered.** With `--slots 6 --reach 1 --data` and a new folder, station 1 claims `bolt` and `nut`, and hears `SLOT nut 0`. Kill the server, and change one byte of `nut` in the log. The server starts without `nut`, with only a line on standard error, and gives slot 0 to the next part. If the log is instead cut just before `bolt`'s record, it starts with `CART 0` and no warning. After a clean stop, such damage exits with 1. Should someone have to check the cart after a crash?
