@@ -22,6 +22,9 @@ data Options is cli.Cli {
   data: cli.File?,      // the folder to save the claims in, so that they outlast a restart
 }
 
+// Nothing is added to the saved claims until the server has its address.
+claim before wal.write(_) { net.listen returned _ }
+
 // The exit code is 2 for a bad option or a saved claim that doesn't fit, and 1 for any other
 // failure.
 fn main() {

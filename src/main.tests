@@ -2,8 +2,8 @@
 import random
 import tasks
 import server/scenarios {
-  checkpoint, close, kill, power_loss, read_file_bytes, remove_file, run_command, send_sigterm,
-  set_disk_fault, start, wait, write_bytes, write_file,
+  checkpoint, close, kill, listen_at, power_loss, read_file_bytes, remove_file, run_command,
+  send_sigterm, set_disk_fault, start, wait, write_bytes, write_file,
 }
 import ./cart { Outcome }
 import ./model { Model, Step }
@@ -484,12 +484,15 @@ fn compare_with_model(seed: u64, restarts: Bool = false) -> Text {
 }
 
 // Ends the server in one of three ways, and starts it with another reach if its claims fit that.
+// In between, a start with any size and reach fails, which leaves the model as it is.
 fn restart_with_model(edit model: Model, edit rng: random.Rng) {
   match rng.below(3) {
     0 => kill()
     1 => power_loss()
     else => send_sigterm()
   }
+
+  fail_to_listen(model, slots: 5 + rng.below(4), reach: rng.below(4))
 
   reach = rng.below(3)
   misfits = model.misfits(6, reach)
@@ -501,6 +504,19 @@ fn restart_with_model(edit model: Model, edit rng: random.Rng) {
 
   restart(reach: model.reach)
   expect read_cart() == expected_cart(model)
+}
+
+const taken_port = 8092
+
+// A claim that doesn't fit is reported before the address is tried.
+fn fail_to_listen(model: Model, slots: Int, reach: Int) {
+  options = saving_options(slots, reach, taken_port)
+  misfits = model.misfits(slots, reach)
+  if misfits.is_empty() {
+    expect_no_start(options, 1, ["can't listen"])
+  } else {
+    expect_no_start(options, 2, misfits.map(part => part[..]))
+  }
 }
 
 test "each station hears just what the model says" (seed: u64) with scenarios {
@@ -854,7 +870,10 @@ test "the server doesn't start on a folder that it can't make or write" with sce
 }
 
 test "through restarts, each station hears just what the model says" (seed: u64) with scenarios {
-  with_saving_server(() => { _ = compare_with_model(seed, restarts: true) })
+  with_saving_server(() => {
+    listen_at("occupant", taken_port)
+    _ = compare_with_model(seed, restarts: true)
+  })
 }
 
 test "nobody hears of a change until it's on disk" with scenarios {

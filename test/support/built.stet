@@ -34,7 +34,9 @@ pub fn expect_no_start(port: net.Port, options: [Text], exit_code: Int, reason: 
   ended = exec.run(command, timeout: 10s)
   complaint = ended.error.utf8_lossy()
   check(
-    ended.status == :exited(exit_code) and ended.unchecked_output.is_empty() and complaint.contains(reason),
+    ended.status == :exited(exit_code)
+      and ended.unchecked_output.is_empty()
+      and complaint.contains(reason),
     "a start should have exited with {exit_code} for {reason}, but said: {complaint}",
   )
 }
