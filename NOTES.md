@@ -15,6 +15,7 @@ None.
 9. With `--data`, no line reports or depends on a change until it's safely on disk, and all that one command causes is saved together or not at all.
 10. Rules 1 to 7 hold for a restored cart, from the moment that the server listens. Rules 5 and 7 also hold for the claims that are served as it starts.
 11. The server never starts with an empty cart in place of saved claims that it can't use.
+12. A start that can't listen changes no saved claim.
 
 ## Other rules
 - Of two free slots that are equally near, the lower number is chosen.
@@ -32,7 +33,7 @@ None.
 - While the server has no room for another connection, even a station that's reconnecting gets `BYE busy`.
 - Claims never expire. To clear those of a dead station, connect as that station and release them.
 - A station may be silent for as long as it likes. A connection is closed if it's silent for 60 s before its first line or partway through a line, accepts no output for 60 s (10 minutes after `CART`), falls 256 KB behind, or sends a line over 256 bytes.
-- Claims that a new size or reach lets the server serve are saved as served before it listens, so the old size or reach may no longer fit.
+- Claims that a new size or reach lets the server serve are saved as served once it has its address, and before it says that it's listening, so the old size or reach may no longer fit.
 - `CART` needs no sign-in, and whatever follows it on its connection is ignored.
 - A save has failed if the disk refuses the write, keeps refusing to sync it for a second, or takes 30 s over it. If only the compacting of the log fails, that's reported on standard error and tried again later, since no change is lost.
 - If a shutdown can't wait for a slow disk, connections with unsent lines are closed with no `BYE`.

@@ -1,7 +1,8 @@
 import cli
 import error
 import io
-import net
+import net { LocalPort }
+import serving
 import tasks
 import server/listener
 import server/mailbox
@@ -34,7 +35,9 @@ fn main() {
     some(folder) => serve_saved(options.listen, layout, folder.path()) catch e {
       tasks.quit(io.report(1, "can't use the data folder {folder}: {e}"))
     }
-    none => with Journal = journal.Unsaved {} { serve(options.listen, Cart(layout)) }
+    none => with Journal = journal.Unsaved {} {
+      serve(options.listen, listen(options.listen), Cart(layout))
+    }
   }
 }
 
@@ -49,26 +52,33 @@ fn serve_saved(address: net.Address, layout: Layout, folder: Path) {
       }
     }
 
+    socket = listen(address)
     with wal.Wal = edit log {
       with Journal = journal.OnDisk {} {
         Journal.record(changes_of_notices(notices))
-        journal.run(folder, () => serve(address, cart))
+        journal.run(folder, () => serve(address, socket, cart))
       }
     }
   }
 }
 
-fn serve(address: net.Address, cart: Cart) {
+// Connections wait in the system's queue from here until `serve`.
+fn listen(address: net.Address) -> net.Conn {
+  net.listen(address.host, address.port) catch e { tasks.quit(io.report(1, "{e}")) }
+}
+
+fn serve(address: net.Address, socket: net.Conn, cart: Cart) {
+  _serving = serving.begin()
+  port = LocalPort.of_conn(socket) else address.port.number()
+  Console.line("listening on {address.line_with_port(port)}")
   with Requests = mailbox.new(), Outboxes = outbox.new() {
-    has_listened = listener.serve(
-      address.host,
-      address.port,
+    listener.serve_on(
+      socket,
       talk.options,
-      port => Console.line("listening on {address.line_with_port(port)}"),
+      () => Net.accept(socket),
       connection => talk.handle_connection(edit connection, cart.rack.layout),
       talk.send_goodbye,
       background: () => owner.run(cart),
     )
-    if not has_listened { tasks.quit(1) }
   }
 }
