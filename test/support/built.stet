@@ -62,6 +62,14 @@ pub fn read_line(client: net.Conn) -> Text {
   line.utf8_lossy()
 }
 
+// Reads this many bytes, or fewer if the connection ends.
+pub fn read_bytes(client: net.Conn, size: Int) -> Text {
+  var heard = List<u8>()
+  while heard.size < size and Net.read(client, edit heard, size - heard.size) is :ok(_) {}
+
+  heard.utf8_lossy()
+}
+
 // Reads until the server closes the connection, which it mustn't do with a reset.
 pub fn read_to_end(client: net.Conn) -> Text {
   var heard = List<u8>()

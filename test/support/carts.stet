@@ -1,0 +1,37 @@
+// Carts of 256 slots with reach 0, where each of the first stations has claimed all that it may,
+// with the longest names.
+import ./built { Server }
+
+// How many stations have claimed parts.
+pub const middling = 40
+pub const largest = 256
+
+const claims_each = 101  // One for the station's own slot, and a full line.
+
+fn part_name(station: Int, n: Int) -> Text { "{station}-{n}".pad_start(64, 'x') }
+
+pub fn start(station_count: Int) -> Server {
+  server = built.start(["--slots", "256", "--reach", "0"])
+  for station in 0..station_count {
+    claims = List.filled_by(claims_each, n => "CLAIM {part_name(station, n)}\n").join("")
+    client = server.send("STATION {station}\n{claims}")
+    Net.shutdown(client)
+    _ = built.read_to_end(client)
+  }
+
+  server
+}
+
+// What CART should get.
+pub fn listing(station_count: Int) -> Text {
+  var lines = "CART {station_count * claims_each}\n"
+  for station in 0..station_count {
+    lines.add("SLOT {part_name(station, 0)} {station} {station}\n")
+  }
+
+  for station in 0..station_count {
+    for n in 1..claims_each { lines.add("WAIT {part_name(station, n)} {station}\n") }
+  }
+
+  lines
+}
