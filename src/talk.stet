@@ -40,6 +40,13 @@ fn send_cart(edit connection: listener.Connection) {
   claim before listener.Connection.send(_, _) { wait_until_saved returned _ }
   claim before ask_owner(_) { wait_until_saved never called }
 
+  // The socket is closed after this. Unless the server is stopping, the reader has it all by then.
+  claim if succeeds {
+    after listener.Connection.send(_, _) returned _ {
+      last Net.unacked_bytes returned 0 or listener.is_stopping returned true
+    }
+  }
+
   connection.write_timeout = cart_write_timeout
   connection.reserve_memory(cart_listing_memory)
   listing = ask_owner(:list_cart)

@@ -15,11 +15,12 @@ pub fn check(holds: Bool, otherwise: Str) {
 fn program() -> system.Setting { Env.get("PROGRAM") else panic("PROGRAM isn't set") }
 
 // Returns as soon as the server says that it's listening, at a port that was free.
-pub fn start(options: [Text]) -> Server {
+pub fn start(options: [Text], settings: [exec.EnvVar] = []) -> Server {
   command = exec.any_program(program(), ["--listen", "127.0.0.1:0"] + options)
   :started(child) = exec.start(command, exec.Start {
     output: :pipe,
     error: :inherit,
+    settings,
     limits: [exec.ResourceLimit { resource: :files, soft: max_files, hard: max_files }],
   }) else panic("the server didn't start")
 

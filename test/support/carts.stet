@@ -1,5 +1,6 @@
 // Carts of 256 slots with reach 0, where each of the first stations has claimed all that it may,
 // with the longest names.
+import exec
 import ./built { Server }
 
 // How many stations have claimed parts.
@@ -10,8 +11,8 @@ const claims_each = 101  // One for the station's own slot, and a full line.
 
 fn part_name(station: Int, n: Int) -> Text { "{station}-{n}".pad_start(64, 'x') }
 
-pub fn start(station_count: Int) -> Server {
-  server = built.start(["--slots", "256", "--reach", "0"])
+pub fn start(station_count: Int, settings: [exec.EnvVar] = []) -> Server {
+  server = built.start(["--slots", "256", "--reach", "0"], settings)
   for station in 0..station_count {
     claims = List.filled_by(claims_each, n => "CLAIM {part_name(station, n)}\n").join("")
     client = server.send("STATION {station}\n{claims}")
