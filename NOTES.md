@@ -16,6 +16,7 @@ None.
 10. Rules 1 to 7 hold for a restored cart, from the moment that the server listens. Rules 5 and 7 also hold for the claims that are served as it starts.
 11. The server never starts with an empty cart in place of saved claims that it can't use.
 12. A start that can't listen changes no saved claim.
+13. Once my `CART` listing has begun, I get all of it, unless I stall for ten minutes, the connection is lost or the server stops.
 
 ## Other rules
 - Of two free slots that are equally near, the lower number is chosen.
@@ -35,5 +36,6 @@ None.
 - A station may be silent for as long as it likes. A connection is closed if it's silent for 60 s before its first line or partway through a line, accepts no output for 60 s (10 minutes after `CART`), falls 256 KB behind, or sends a line over 256 bytes.
 - Claims that a new size or reach lets the server serve are saved as served once it has its address, and before it says that it's listening, so the old size or reach may no longer fit.
 - `CART` needs no sign-in, and whatever follows it on its connection is ignored.
+- A `CART` reader's progress is what its system acknowledges, which comes in steps of 100 KB or more. So one that reads under about 200 bytes a second may count as stalled. What it sends is never progress.
 - A save has failed if the disk refuses the write, keeps refusing to sync it for a second, or takes 30 s over it. If only the compacting of the log fails, that's reported on standard error and tried again later, since no change is lost.
 - If a shutdown can't wait for a slow disk, connections with unsent lines are closed with no `BYE`.

@@ -4,6 +4,7 @@ import net
 import tasks
 import server/listener
 import server/mailbox
+import ./delivery
 import ./journal { Journal }
 import ./layout { Layout, Position }
 import ./outbox { Outboxes }
@@ -19,11 +20,6 @@ pub const options: listener.Options = listener.Options {
 // The largest cart's listing is about 2 MB, and it's copied on its way from the owner.
 const cart_listing_memory = 5 << 20
 
-// TCP shows a reader's progress only every 100 KB or more, so within the usual 60 s, one that reads
-// 2 KB a second looks stalled. There's still a limit, since stalled readers would fill the
-// listener.
-const cart_write_timeout = 10m
-
 // A bad line closes the connection, since the client may be speaking some other protocol.
 pub fn handle_connection(edit connection: listener.Connection, layout: Layout) {
   connection.mark_idle()
@@ -31,8 +27,16 @@ pub fn handle_connection(edit connection: listener.Connection, layout: Layout) {
     else return connection.send("BYE bad\n")
   match greeting {
     :station(station) => serve_station(edit connection, station)
-    :cart => send_cart(edit connection)
+    :cart => serve_reader(edit connection)
   }
+}
+
+fn serve_reader(edit connection: listener.Connection) {
+  send_cart(edit connection)
+  delivery.linger(connection.socket)
+
+  // The listener would keep the socket for some seconds more, and hold up a shutdown.
+  Net.close(connection.socket)
 }
 
 // The listing is this connection's own copy, so the cart's owner never waits for the reader.
@@ -47,11 +51,11 @@ fn send_cart(edit connection: listener.Connection) {
     }
   }
 
-  connection.write_timeout = cart_write_timeout
   connection.reserve_memory(cart_listing_memory)
   listing = ask_owner(:list_cart)
   wait_until_saved(edit connection)
-  connection.send(listing)
+  delivery.send(edit connection, listing)
+  delivery.wait_until_received(connection.socket)
 }
 
 fn serve_station(edit connection: listener.Connection, station: Position) {
