@@ -1,6 +1,7 @@
 // Carts of 256 slots with reach 0, where each of the first stations has claimed all that it may,
 // with the longest names.
 import exec
+import net
 import ./built { Server }
 
 // How many stations have claimed parts.
@@ -35,4 +36,22 @@ pub fn listing(station_count: Int) -> Text {
   }
 
   lines
+}
+
+// Connects a station, and checks the listing that it gets.
+pub fn join(server: Server, station_count: Int, station: Int) -> net.Conn {
+  client = server.send("STATION {station}\n")
+  expect_claims(client, station_count, station)
+  client
+}
+
+pub fn expect_claims(client: net.Conn, station_count: Int, station: Int) {
+  var lines = "CLAIMS 0\n"
+  if station < station_count {
+    lines = "CLAIMS {claims_each}\nSLOT {part_name(station, 0)} {station}\n"
+    for n in 1..claims_each { lines.add("WAIT {part_name(station, n)}\n") }
+  }
+
+  heard = built.read_bytes(client, lines.size)
+  built.check(heard == lines, "station {station} heard {heard.first_bytes(40)}")
 }
