@@ -1,7 +1,8 @@
 // Checks that CART readers of the built server leave room for its stations, with 512 open files.
+import exec { Exec }
 import net
 import tasks
-import ./support/built { check, read_line, read_to_end }
+import ./support/built { Server, check, read_line, read_to_end }
 import ./support/carts
 
 fn stall_a_hundred_readers() {
@@ -52,7 +53,53 @@ fn read_a_hundred_times() {
   server.stop()
 }
 
+type Arrival =
+  | in_turn     // Each waits for its first line, and then all of them send a line.
+  | at_once     // They and the station are all in the system's queue before the server sees one.
+  | speak_late  // They connect before the station does, and send CART after it.
+
+// Whatever the readers do, station 255 gets its listing.
+fn join_in_crowd(server: Server, station_count: Int, arrival: Arrival, size: Int) {
+  if arrival is :at_once { _ = Exec.signal(server.child, :stop, false) }
+
+  var readers = List<net.Conn>()
+  for _ in 0..size {
+    reader = server.send(if arrival is :speak_late { "" } else { "CART\n" })
+    if arrival is :in_turn {
+      _ = read_line(reader)
+      for earlier in readers { _ = Net.write(earlier, "LIST\n") }
+    }
+
+    readers.push(reader)
+  }
+
+  station = server.send("STATION 255\n")
+  if arrival is :at_once { _ = Exec.signal(server.child, :cont, false) }
+  if arrival is :speak_late {
+    for reader in readers { _ = Net.write(reader, "CART\n") }
+  }
+
+  carts.expect_claims(station, station_count, 255)
+}
+
+// A reader of the empty cart has its listing at once, and one of the largest never does.
+fn join_in_every_crowd() {
+  for station_count in [0, carts.middling, carts.largest] {
+    server = carts.start(station_count)
+    _stations = List.filled_by(255, station => carts.join(server, station_count, station))
+    for arrival in Arrival.all {
+      for size in [40, 65, 70, 100, 300] {
+        join_in_crowd(server, station_count, arrival, size)
+        _ = tasks.sleep(100ms)
+      }
+    }
+
+    server.stop()
+  }
+}
+
 fn main() {
   stall_a_hundred_readers()
   read_a_hundred_times()
+  join_in_every_crowd()
 }
