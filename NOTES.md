@@ -17,6 +17,7 @@ None.
 11. The server never starts with an empty cart in place of saved claims that it can't use.
 12. A start that can't listen changes no saved claim.
 13. Once my `CART` listing has begun, I get all of it, unless I stall for ten minutes, the connection is lost or the server stops.
+14. With 512 open files, no number of `CART` readers keeps a station from connecting.
 
 ## Other rules
 - Of two free slots that are equally near, the lower number is chosen.
@@ -37,5 +38,6 @@ None.
 - Claims that a new size or reach lets the server serve are saved as served once it has its address, and before it says that it's listening, so the old size or reach may no longer fit.
 - `CART` needs no sign-in, and whatever follows it on its connection is ignored.
 - A `CART` reader's progress is what its system acknowledges, which comes in steps of 100 KB or more. So one that reads under about 200 bytes a second may count as stalled. What it sends is never progress.
+- A `CART` reader has received its listing once its system has acknowledged all of it, even if the reader hasn't read it yet. The server then keeps the connection, and ignores its input, until the reader closes it, ten minutes pass or a new reader needs the place. What's sent after that is answered with a reset.
 - A save has failed if the disk refuses the write, keeps refusing to sync it for a second, or takes 30 s over it. If only the compacting of the log fails, that's reported on standard error and tried again later, since no change is lost.
 - If a shutdown can't wait for a slow disk, connections with unsent lines are closed with no `BYE`.

@@ -13,6 +13,7 @@ import ./layout { Layout, SlotCount }
 import ./ledger { Ledger }
 import ./outbox { Outboxes }
 import ./owner { Requests }
+import ./readers { Readers }
 import ./talk
 
 // Serves a cart's slots to the stations of an assembly line.
@@ -71,7 +72,7 @@ fn serve(address: net.Address, socket: net.Conn, cart: Cart) {
   _serving = serving.begin()
   port = LocalPort.of_conn(socket) else address.port.number()
   Console.line("listening on {address.line_with_port(port)}")
-  with Requests = mailbox.new(), Outboxes = outbox.new() {
+  with Requests = mailbox.new(), Outboxes = outbox.new(), Readers = readers.new() {
     listener.serve_on(
       socket,
       talk.options,

@@ -614,6 +614,29 @@ test "a CART reader that stalls for over 10 minutes is dropped" with scenarios {
   })
 }
 
+test "of the CART readers that ask at once, 32 are served, and the rest may try again"
+    with scenarios {
+  with_saving_server(() => {
+    // Every reader that's let in waits for this claim to be saved.
+    join("a", 0)
+    set_disk_fault(:slow(20s))
+    expect send("a", "CLAIM bolt\n") == ""
+    replies = tasks.map_index(40, i => send("r{i}", "CART\n"))
+    expect (replies.count(reply => reply == ""), replies.count(reply => reply == "BYE busy\n"))
+      == (32, 8)
+
+    // These leave their ends open.
+    wait(20s)
+    for i, reply in replies {
+      if reply == "" { expect receive("r{i}") == "CART 1\nSLOT bolt 0 0\n" }
+    }
+
+    for i in 0..40 {
+      expect_goodbye("again{i}", "CART\n", "CART 1\nSLOT bolt 0 0\n")
+    }
+  })
+}
+
 test "a connection has to begin with a station on the cart, or with CART" with scenarios {
   with_server(() => {
     line = each(

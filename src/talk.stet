@@ -10,6 +10,7 @@ import ./layout { Layout, Position }
 import ./outbox { Outboxes }
 import ./owner { Message, Request, Requests }
 import ./protocol { max_line_size }
+import ./readers { Readers }
 
 pub const options: listener.Options = listener.Options {
   shutdown_timeout: 4s,
@@ -32,11 +33,19 @@ pub fn handle_connection(edit connection: listener.Connection, layout: Layout) {
 }
 
 fn serve_reader(edit connection: listener.Connection) {
-  send_cart(edit connection)
-  delivery.linger(connection.socket)
+  socket = connection.socket
+  if Readers.admit(tasks.current_unit()) is some(place) {
+    send_cart(edit connection)
+    tasks.cancel_when(() => delivery.linger(socket), () => place.offer())
+  } else {
+    connection.send("BYE busy\n")
+    connection.flush()
+    Net.shutdown(socket)
+  }
 
-  // The listener would keep the socket for some seconds more, and hold up a shutdown.
-  Net.close(connection.socket)
+  // The listener would keep the socket for some seconds more, which takes a station's room and
+  // holds up a shutdown.
+  Net.close(socket)
 }
 
 // The listing is this connection's own copy, so the cart's owner never waits for the reader.
