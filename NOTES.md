@@ -32,7 +32,7 @@ None.
 - With 100 claims waiting, a station's next one that would wait is refused, even if it's urgent.
 - Slots and stations keep their positions as the cart moves, and two stations can't share one.
 - A listing has the held parts by slot, and then the waiting ones, oldest first.
-- While the server has no room for another connection, even a station that's reconnecting gets `BYE busy`.
+- When the server runs out of room for connections, new ones wait for up to a second. After that, and until there's room, even a station that's reconnecting gets `BYE busy`. Only a lack of open files, or connections that aren't `CART` readers, can cause that. A client that takes over a second to send `CART` isn't a reader until it does.
 - Claims never expire. To clear those of a dead station, connect as that station and release them.
 - A station may be silent for as long as it likes. A connection is closed if it's silent for 60 s before its first line or partway through a line, accepts no output for 60 s (10 minutes after `CART`), falls 256 KB behind, or sends a line over 256 bytes.
 - Claims that a new size or reach lets the server serve are saved as served once it has its address, and before it says that it's listening, so the old size or reach may no longer fit.

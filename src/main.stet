@@ -8,6 +8,7 @@ import server/listener
 import server/mailbox
 import server/wal
 import ./cart { Cart, changes_of_notices }
+import ./door { Door }
 import ./journal { Journal, Recorded }
 import ./layout { Layout, SlotCount }
 import ./ledger { Ledger }
@@ -72,11 +73,14 @@ fn serve(address: net.Address, socket: net.Conn, cart: Cart) {
   _serving = serving.begin()
   port = LocalPort.of_conn(socket) else address.port.number()
   Console.line("listening on {address.line_with_port(port)}")
-  with Requests = mailbox.new(), Outboxes = outbox.new(), Readers = readers.new() {
+  with Requests = mailbox.new(),
+      Outboxes = outbox.new(),
+      Readers = readers.new(),
+      Door = door.new(talk.options.effective_max_connections()) {
     listener.serve_on(
       socket,
       talk.options,
-      () => Net.accept(socket),
+      () => door.accept(socket),
       connection => talk.handle_connection(edit connection, cart.rack.layout),
       talk.send_goodbye,
       background: () => owner.run(cart),

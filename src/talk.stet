@@ -16,6 +16,7 @@ pub const options: listener.Options = listener.Options {
   shutdown_timeout: 4s,
   read_timeout: 60s,
   files_per_connection: 0,
+  accept_queue_timeout: forever,  // A station that has queued behind readers mustn't be refused.
 }
 
 // The largest cart's listing is about 2 MB, and it's copied on its way from the owner.
