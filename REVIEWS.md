@@ -20,7 +20,7 @@ Each of these follows README.md or NOTES.md, but could hurt a user. The owner ha
 5. **Stalled `CART` readers can keep a station from reconnecting.** With the 512 open files that README.md suggests, the largest cart and 255 stations connected, 65 readers that read nothing made the last station get `BYE busy`. Each may stay for the ten minutes that you settled on. Should some room be kept for stations?
 
 ## 2027-01-07, at 51499c3
-**Two bugs, both of which cut a `CART` listing short.** No claim is lost, and the reader can tell, since it gets fewer lines than the number says.
+**Two bugs, both of which cut a `CART` listing short, and have since been fixed.** No claim is lost, and the reader can tell, since it gets fewer lines than the number says.
 
 For both, start the built server with `--slots 256 --reach 0`. Each of stations 0 to 39 claims 101 parts with 64-character names, so the listing is `CART 4040` and 4,040 more lines, or 294,030 bytes. The reader is an ordinary TCP socket on Linux's loopback, with the default buffers. Both were also seen with 20, 25 and 30 such stations.
 

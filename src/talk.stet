@@ -34,6 +34,10 @@ pub fn handle_connection(edit connection: listener.Connection, layout: Layout) {
 }
 
 fn serve_reader(edit connection: listener.Connection) {
+  // A reader that was let in keeps its place and its socket until its listing is finished.
+  claim before Readers.mark_finished(_) { send_cart returned _ }
+  claim before Net.close(_) { send_cart returned _ or Readers.admit returned none }
+
   socket = connection.socket
   if Readers.admit(tasks.current_unit()) is some(place) {
     send_cart(edit connection)
