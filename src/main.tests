@@ -9,27 +9,78 @@ import ./cart { Outcome }
 import ./model { Model, Step }
 
 // By default the cart has six slots, and each station reaches three of them.
-fn with_server(slots: Int = 6, reach: Int = 1, scenario: fn()) {
-  settings = ["--listen", "127.0.0.1:8090", "--slots", "{slots}", "--reach", "{reach}"]
-  scenarios.run(main, settings: settings, scenario)
+fn options(slots: Int = 6, reach: Int = 1, port: Int = 8090) -> List<Text> {
+  ["--listen", "127.0.0.1:{port}", "--slots", "{slots}", "--reach", "{reach}"]
+}
+
+pub fn saving_options(slots: Int = 6, reach: Int = 1, port: Int = 8090) -> List<Text> {
+  options(slots, reach, port) + ["--data", "cart"]
+}
+
+pub fn with_server(slots: Int = 6, reach: Int = 1, scene: fn()) {
+  with_options(options(slots, reach), scene)
+}
+
+pub fn with_saving_server(slots: Int = 6, scene: fn()) {
+  with_options(saving_options(slots), scene)
+}
+
+fn with_options(given: [Text], scene: fn()) {
+  scenarios.run(main, settings: given.map(option => option[..]), scene)
+}
+
+// The scene begins with an empty disk, and has to start the server itself.
+pub fn with_stopped_server(scene: fn()) { scenarios.run(main, autostart: false, scene) }
+
+// Starts a server that saves its claims, after a SIGTERM if one is running.
+pub fn restart(slots: Int = 6, reach: Int = 1) { start(saving_options(slots, reach)) }
+
+// Expects a start to end with this code, having named one of `reasons` and never listened.
+pub fn expect_no_start(given: [Text], exit_code: Int, reasons: [Str]) {
+  ended = run_command(given.join(" "))
+  expect (ended.exit_code, ended.stdout) == (exit_code, "")
+  expect reasons.any(reason => ended.stderr.contains(reason))
 }
 
 // Sends text on the named connection, which stays open, and returns what arrives within a second.
-fn send(connection: Str, text: Str) -> Text {
+pub fn send(connection: Str, text: Str) -> Text {
   write_bytes(connection, text, 1s).bytes().utf8_lossy()
 }
 
-fn receive(connection: Str) -> Text { send(connection, "") }
+pub fn receive(connection: Str) -> Text { send(connection, "") }
 
 // Connects a station that has no claims yet.
-fn join(connection: Str, station: Int) {
+pub fn join(connection: Str, station: Int) {
   expect send(connection, "STATION {station}\n") == "CLAIMS 0\n"
 }
 
-fn expect_goodbye(connection: Str, text: [u8], goodbye: Str) {
+pub fn expect_goodbye(connection: Str, text: [u8], goodbye: Str) {
   reply = write_bytes(connection, text, 1s)
   expect reply.bytes() == goodbye
   expect reply.is_closed()
+}
+
+// Returns what a new connection gets for CART, which has to close it.
+pub fn read_cart() -> Text {
+  reply = write_bytes("checker", "CART\n", 1s)
+  expect reply.is_closed()
+  close("checker")
+  reply.bytes().utf8_lossy()
+}
+
+// Fills slots 0, 1 and 2, which are all that station 1 reaches. Station 2's hose is in slot 2, and
+// could move to slot 3.
+pub fn crowd_station_one() {
+  join("a", 1)
+  join("b", 2)
+  expect send("b", "CLAIM hose\n") == "SLOT hose 2\n"
+  expect send("a", "CLAIM bolt\nCLAIM nut\n") == "SLOT bolt 1\nSLOT nut 0\n"
+}
+
+// Connects the three stations of a cart with three slots, and has station 0 take them all.
+pub fn fill_three_slots() {
+  for station in 0..3 { join("s{station}", station) }
+  expect send("s0", "CLAIM a\nCLAIM b\nCLAIM c\n") == "SLOT a 0\nSLOT b 1\nSLOT c 2\n"
 }
 
 test "a station gets the slots in its reach, nearest first, and then waits" with scenarios {
@@ -116,15 +167,6 @@ test "a claim that races with a release gets the slot, and hears so in order" wi
   })
 }
 
-// Fills slots 0, 1 and 2, which are all that station 1 reaches. Station 2's hose is in slot 2, and
-// could move to slot 3.
-fn crowd_station_one() {
-  join("a", 1)
-  join("b", 2)
-  expect send("b", "CLAIM hose\n") == "SLOT hose 2\n"
-  expect send("a", "CLAIM bolt\nCLAIM nut\n") == "SLOT bolt 1\nSLOT nut 0\n"
-}
-
 test "an urgent claim bumps a part that can move, and a normal claim doesn't" with scenarios {
   with_server(() => {
     crowd_station_one()
@@ -158,12 +200,6 @@ test "a waiting claim can be marked urgent, and keeps its turn" with scenarios {
     expect send("a", "RELEASE clip\n") == "RELEASED clip\nGRANTED seal 2\n"
     expect receive("b") == "MOVED hose 2 3\n"
   })
-}
-
-// Connects the three stations of a cart with three slots, and has station 0 take them all.
-fn fill_three_slots() {
-  for station in 0..3 { join("s{station}", station) }
-  expect send("s0", "CLAIM a\nCLAIM b\nCLAIM c\n") == "SLOT a 0\nSLOT b 1\nSLOT c 2\n"
 }
 
 test "a freed slot goes to an urgent claim before an older normal one" with scenarios {
@@ -510,12 +546,12 @@ const taken_port = 8092
 
 // A claim that doesn't fit is reported before the address is tried.
 fn fail_to_listen(model: Model, slots: Int, reach: Int) {
-  options = saving_options(slots, reach, taken_port)
+  given = saving_options(slots, reach, taken_port)
   misfits = model.misfits(slots, reach)
   if misfits.is_empty() {
-    expect_no_start(options, 1, ["can't listen"])
+    expect_no_start(given, 1, ["can't listen"])
   } else {
-    expect_no_start(options, 2, misfits.map(part => part[..]))
+    expect_no_start(given, 2, misfits.map(part => part[..]))
   }
 }
 
@@ -528,14 +564,6 @@ test "the steps against the model lead to both kinds of notice" with scenarios {
     heard = compare_with_model(1)
     expect heard.contains("GRANTED ") and heard.contains("MOVED ")
   })
-}
-
-// Returns what a new connection gets for CART, which has to close it.
-fn read_cart() -> Text {
-  reply = write_bytes("checker", "CART\n", 1s)
-  expect reply.is_closed()
-  close("checker")
-  reply.bytes().utf8_lossy()
 }
 
 test "CART lists the held parts by slot, and then the waiting ones, oldest first" with scenarios {
@@ -737,29 +765,10 @@ test "a shutdown says goodbye, and doesn't wait for an idle station" with scenar
   })
 }
 
-fn saving_options(slots: Int = 6, reach: Int = 1, port: Int = 8090) -> List<Text> {
-  ["--listen", "127.0.0.1:{port}", "--slots", "{slots}", "--reach", "{reach}", "--data", "cart"]
-}
-
-fn with_saving_server(slots: Int = 6, scenario: fn()) {
-  options = saving_options(slots)
-  scenarios.run(main, settings: options.map(option => option[..]), scenario)
-}
-
-// Starts the server again, after a SIGTERM if it's running.
-fn restart(slots: Int = 6, reach: Int = 1) { start(saving_options(slots, reach)) }
-
 // Connects a station again, and returns its listing.
 fn rejoin(connection: Str, station: Int) -> Text {
   close(connection)
   send(connection, "STATION {station}\n")
-}
-
-// Expects a start to end with this code, having named one of `reasons` and never listened.
-fn expect_no_start(options: [Text], exit_code: Int, reasons: [Str]) {
-  ended = run_command(options.join(" "))
-  expect (ended.exit_code, ended.stdout) == (exit_code, "")
-  expect reasons.any(reason => ended.stderr.contains(reason))
 }
 
 const log_files: List<Text> = ["cart/claims.0", "cart/claims.1"]
@@ -879,7 +888,7 @@ test "a last write that a crash cut short is left out whole" with scenarios {
 }
 
 test "the server doesn't start on a folder that it can't make or write" with scenarios {
-  scenarios.run(main, autostart: false, () => {
+  with_stopped_server(() => {
     if each(true, false) {
       write_file("cart", "a file")
     } else {
@@ -992,7 +1001,7 @@ test "whatever fails, what a station was told stays true, and a command is whole
 }
 
 test "whatever fails during the very first start, the next one works" with scenarios {
-  scenarios.run(main, autostart: false, () => {
+  with_stopped_server(() => {
     simulate(() => restart())
     power_loss()
     restart()
