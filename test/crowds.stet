@@ -30,7 +30,7 @@ fn stall_a_hundred_readers() {
   _ = tasks.sleep(5s)
   newcomer = server.send("CART\n")
   check(read_line(newcomer) == "CART 25856\n", "a reader that had finished still counted")
-  check(read_to_end(server.send("CART\n")) == "BYE busy\n", "a 33rd reader was served")
+  check(server.read_cart() == "BYE busy\n", "a 33rd reader was served")
 
   // The second hangs up.
   Net.close(readers[1])
@@ -47,7 +47,7 @@ fn stall_a_hundred_readers() {
 fn read_a_hundred_times() {
   server = carts.start(0)
   for n in 0..100 {
-    check(read_to_end(server.send("CART\n")) == "CART 0\n", "reader {n} wasn't served")
+    check(server.read_cart() == "CART 0\n", "reader {n} wasn't served")
   }
 
   server.stop()

@@ -1,20 +1,18 @@
 // Starts the built server with a wider reach, first at an address that's in use and then at a free
-// one. Only the second may change the saved claims. A free port is in PORT.
-import exec
+// one. Only the second may change the saved claims.
 import net
-import settings
-import ./support/built { check, read_line, read_to_end }
+import ./support/built { check, read_line }
 
 fn options(reach: Int) -> List<Text> { ["--slots", "6", "--reach", "{reach}", "--data", "cart"] }
 
 fn expect_cart(reach: Int, listing: Str) {
   server = built.start(options(reach))
-  check(read_to_end(server.send("CART\n")) == listing, "the cart is wrong at reach {reach}")
+  check(server.read_cart() == listing, "the cart is wrong at reach {reach}")
   server.stop()
 }
 
 fn main() {
-  port = settings.port("PORT") else panic("PORT isn't set")
+  port = built.free_port()
   first = built.start(options(reach: 0))
   station = first.send("STATION 1\nCLAIM a\nCLAIM b\n")
   for line in ["CLAIMS 0\n", "SLOT a 1\n", "WAIT b\n"] {
@@ -28,7 +26,7 @@ fn main() {
   Net.close(occupant)
   expect_cart(reach: 0, "CART 2\nSLOT a 1 1\nWAIT b 1\n")
 
-  _ = exec.stop(built.start(options(reach: 1)).child, :kill, 10s)
+  built.start(options(reach: 1)).kill()
   built.expect_no_start(port, options(reach: 0), 2, "claim for b ")
   expect_cart(reach: 1, "CART 2\nSLOT b 0 1\nSLOT a 1 1\n")
 }

@@ -8,15 +8,19 @@ import ./built { Server }
 pub const middling = 40
 pub const largest = 256
 
-const claims_each = 101  // One for the station's own slot, and a full line.
+const claims_each = 101  // One for the station's own slot, and a full queue.
 
-fn part_name(station: Int, n: Int) -> Text { "{station}-{n}".pad_start(64, 'x') }
+pub fn part_name(station: Int, n: Int) -> Text { "{station}-{n}".pad_start(64, 'x') }
 
-pub fn start(station_count: Int, settings: [exec.EnvVar] = []) -> Server {
-  server = built.start(["--slots", "256", "--reach", "0"], settings)
+// A line with this command for each of the station's first `count` parts.
+pub fn for_each_part(command: Str, station: Int, count: Int = claims_each) -> Text {
+  List.filled_by(count, n => "{command} {part_name(station, n)}\n").join("")
+}
+
+pub fn start(station_count: Int, variables: [exec.EnvVar] = []) -> Server {
+  server = built.start(["--slots", "256", "--reach", "0"], variables)
   for station in 0..station_count {
-    claims = List.filled_by(claims_each, n => "CLAIM {part_name(station, n)}\n").join("")
-    client = server.send("STATION {station}\n{claims}")
+    client = server.send("STATION {station}\n{for_each_part("CLAIM", station)}")
     Net.shutdown(client)
     _ = built.read_to_end(client)
   }
