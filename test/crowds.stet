@@ -53,6 +53,22 @@ fn read_a_hundred_times() {
   server.stop()
 }
 
+// This listing fits in a reader's own buffer, so it's received even if it's never read.
+fn replace_a_reader_that_has_not_read() {
+  server = carts.start(10)
+  listing = carts.listing(10)
+  check(listing.starts_with("CART 1010\n") and listing.size == 72_750, "this is another cart")
+
+  readers = List.filled_by(32, _ => server.send("CART\n"))
+  _ = tasks.sleep(5s)
+  check(server.read_cart() == listing, "the 33rd reader didn't get the listing")
+  for n, reader in readers {
+    check(read_to_end(reader) == listing, "reader {n} lost its listing")
+  }
+
+  server.stop()
+}
+
 type Arrival =
   | in_turn     // Each waits for its first line, and then all of them send a line.
   | at_once     // They and the station are all in the system's queue before the server sees one.
@@ -101,5 +117,6 @@ fn join_in_every_crowd() {
 fn main() {
   stall_a_hundred_readers()
   read_a_hundred_times()
+  replace_a_reader_that_has_not_read()
   join_in_every_crowd()
 }

@@ -1,7 +1,7 @@
 // A station's connection: joining, reconnecting, reading slowly, bad lines, timeouts and shutdown.
 import tasks
 import server/scenarios { checkpoint, close, send_sigterm, wait, write_bytes }
-import ../main { crowd_station_one, expect_goodbye, join, receive, send, with_server }
+import ../main { crowd_station_one, expect_goodbye, join, read_cart, receive, send, with_server }
 
 with scenarios
 
@@ -195,6 +195,15 @@ test "a bad line closes the connection, and nothing after it is done" {
 
     join("b", 3)
     expect send("b", "CLAIM nut\n") == "SLOT nut 3\n"
+  })
+}
+
+test "a leading zero and extra white space are allowed, but a word in lower case isn't" {
+  with_server(() => {
+    expect send("a", "STATION 01\n") == "CLAIMS 0\n"
+    expect send("a", "  CLAIM\tbolt  \n") == "SLOT bolt 1\n"
+    expect_goodbye("a", "CLAIM nut urgent\n", "BYE bad\n")
+    expect read_cart() == "CART 1\nSLOT bolt 1 1\n"
   })
 }
 

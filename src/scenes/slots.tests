@@ -1,7 +1,7 @@
 // The rules for slots, as stations hear them: claims, releases, bumps and who goes first.
 import tasks
 import server/scenarios
-import ../main { crowd_station_one, fill_three_slots, join, receive, send, with_server }
+import ../main { crowd_station_one, fill_three_slots, join, read_cart, receive, send, with_server }
 
 with scenarios
 
@@ -29,6 +29,16 @@ test "a claim may be repeated, but only by its own station" {
     _ = send("a", "CLAIM bolt\nCLAIM nut\nCLAIM clip\nCLAIM seal\n")
     expect send("a", "CLAIM nut\nCLAIM seal\n") == "SLOT nut 1\nWAIT seal\n"
     expect send("b", "CLAIM nut\nCLAIM seal\n") == "REFUSED nut taken\nREFUSED seal taken\n"
+  })
+}
+
+test "a repeat without URGENT leaves a claim urgent, and one with it leaves a part where it is" {
+  with_server(slots: 1, reach: 5, () => {
+    join("a", 0)
+    expect send("a", "CLAIM a\nCLAIM b URGENT\nCLAIM b\nCLAIM a URGENT\n")
+      == "SLOT a 0\nWAIT b\nWAIT b\nSLOT a 0\n"
+    expect read_cart() == "CART 2\nSLOT a 0 0\nWAIT b 0 URGENT\n"
+    expect send("a", "RELEASE a\n") == "RELEASED a\nGRANTED b 0\n"
   })
 }
 

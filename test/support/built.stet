@@ -74,7 +74,7 @@ const last_command = "RELEASE end\n"
 const last_answer = "REFUSED end unknown\n"
 
 // Sends every station's commands before reading any answers, so that they compete. Returns all that
-// each heard meanwhile. A station's position is its place in `clients`.
+// each heard meanwhile. `commands` is given each client's index.
 pub fn exchange(clients: [net.Conn], commands: fn(Int) -> Text) -> List<Text> {
   for station, client in clients { client.add((commands(station) + last_command).bytes) }
 
