@@ -4,17 +4,14 @@ must not panic
 
 import tasks { UnitId }
 import ./layout { Position }
+import ./protocol { Goodbye }
 
 const max_unsent_size = 256 << 10
 
 pub shared port Outboxes = OutboxTable { open, is_open_for, post, has_news, collect }
 
-// Why a connection won't be sent anything more.
-pub type Dismissal =
-  | replaced  // A newer connection has joined as the same station.
-  | behind    // It left too much unread.
-
-pub type Mail = lines(Text) | dismissed(Dismissal)
+// A connection that's dismissed won't be sent anything more.
+pub type Mail = lines(Text) | dismissed(Goodbye)
 
 // `session` is the task of the station's latest connection, which may have ended. There's at most
 // one outbox for each position, so none has to be removed.

@@ -1,4 +1,4 @@
-// Reads the lines that stations send, and writes the ones that they get. README.md lists them.
+// Reads every line that a client sends, and writes every one that it gets. README.md lists them.
 must not panic
 
 import ./cart { Answer, Cart, Notice }
@@ -11,6 +11,16 @@ pub type Command = submit(part: Part, is_urgent: Bool) | release(Part) | list
 
 // A connection's first line says which station it is, or asks for the whole cart.
 pub type Greeting = station(Position) | cart
+
+// Why the server is closing a connection.
+pub table Goodbye | line: Str {
+  bad             | "BYE bad\n"  // It sent a line that's too long, or isn't allowed there.
+  replaced        | "BYE replaced\n"  // A newer connection has joined as the same station.
+  behind          | "BYE behind\n"  // It left too much unread.
+  idle            | "BYE idle\n"  // It was silent before its first line, or partway through one.
+  busy            | "BYE busy\n"  // There's no room for another connection, or another CART reader.
+  stopping        | "BYE stopping\n"
+}
 
 pub fn parse_greeting(line: [u8], layout: Layout) -> Greeting? {
   match (try line.utf8()).words().list() {

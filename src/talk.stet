@@ -9,7 +9,7 @@ import ./journal { Journal }
 import ./layout { Layout, Position }
 import ./outbox { Outboxes }
 import ./owner { Message, Request, Requests }
-import ./protocol { max_line_size }
+import ./protocol { Goodbye, max_line_size }
 import ./readers { Readers }
 
 pub const options: listener.Options = listener.Options {
@@ -26,7 +26,7 @@ const cart_listing_memory = 5 << 20
 pub fn handle_connection(edit connection: listener.Connection, layout: Layout) {
   connection.mark_idle()
   greeting = protocol.parse_greeting(connection.read_line(max_line_size), layout)
-    else return connection.send("BYE bad\n")
+    else return connection.send(Goodbye.bad.line)
   match greeting {
     :station(station) => serve_station(edit connection, station)
     :cart => serve_reader(edit connection)
@@ -43,7 +43,7 @@ fn serve_reader(edit connection: listener.Connection) {
     send_cart(edit connection)
     tasks.cancel_when(() => delivery.linger(socket), () => place.offer())
   } else {
-    connection.send("BYE busy\n")
+    connection.send(Goodbye.busy.line)
     connection.flush()
     Net.shutdown(socket)
   }
@@ -92,7 +92,7 @@ fn serve_station(edit connection: listener.Connection, station: Position) {
     wait_until_saved(edit connection)
     match mail {
       :lines(lines) => connection.send(lines)
-      :dismissed(why) => return connection.send("BYE {why.name}\n")
+      :dismissed(why) => return connection.send(why.line)
     }
 
     connection.mark_idle()
@@ -102,7 +102,7 @@ fn serve_station(edit connection: listener.Connection, station: Position) {
       () => Outboxes.has_news(station, session),
     ) else continue
 
-    command = protocol.parse_command(line) else return connection.send("BYE bad\n")
+    command = protocol.parse_command(line) else return connection.send(Goodbye.bad.line)
     _ = ask_owner(:from_station(Request { station, session, action: :command(command) }))
   }
 }
@@ -127,11 +127,13 @@ fn ask_owner(message: Message) -> Text {
 }
 
 pub fn send_goodbye(socket: net.Conn, reason: listener.EndReason) {
-  match reason {
-    :too_long => _ = Net.write(socket, "BYE bad\n")
-    :full => _ = Net.write(socket, "BYE busy\n")
-    :idle => _ = Net.write(socket, "BYE idle\n")
-    :draining => _ = Net.write(socket, "BYE stopping\n")
-    :stopped(_) | :closed | :aborted => {}
+  goodbye: Goodbye = match reason {
+    :too_long => :bad
+    :full => :busy
+    :idle => :idle
+    :draining => :stopping
+    :stopped(_) | :closed | :aborted => return
   }
+
+  _ = Net.write(socket, goodbye.line)
 }
