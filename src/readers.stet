@@ -1,5 +1,6 @@
-// Limits the connections that CART readers hold, so that there's room for every station. With 512
-// open files, the listener has 320 connections in all.
+// Limits the connections that CART readers hold, so that there's room for every station. The
+// listener gives connections three quarters of the open files, less 64 for those that it's
+// refusing. So 512 files make 320 connections, which is enough for 256 stations and 32 readers.
 must not panic
 
 import tasks { UnitId }
@@ -22,9 +23,10 @@ pub unique type Place { session: UnitId } cleanup Readers.leave(session)
 
 const place_taken = tasks.Notify.new()
 
-// Marks the reader as finished, and waits until another has taken its place.
-pub fn Place.offer(self) {
-  Readers.mark_finished(@session)
+// From now on, a new reader may take this place.
+pub fn Place.mark_finished(self) { Readers.mark_finished(@session) }
+
+pub fn Place.wait_until_taken(self) {
   _ = place_taken.wait_until(() => not Readers.has_place(@session))
 }
 
