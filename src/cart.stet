@@ -27,10 +27,10 @@ pub type Cart { pub readonly rack: Rack, pub readonly waiting: List<Claim> = [] 
   claim can_wait(@rack, @waiting)
   // Nobody waits while a slot within their reach is free.
   claim every waiter in @waiting { not @rack.has_room_for(waiter.station) }
-  // Nor does an urgent claim that's first in its station's line, while it could bump.
+  // Nor does an urgent claim that's first in its station's queue, while it could bump.
   claim no_bump_is_due(@rack, @waiting)
   // No station has more than 100 claims waiting.
-  claim every station: Position { line_length(@waiting, station) <= 100 }
+  claim every station: Position { queue_length(@waiting, station) <= 100 }
   // Reach is judged by the layout that the cart began with.
   claim every method { @rack.layout == old @rack.layout }
 
@@ -40,13 +40,13 @@ spec fn can_wait(rack: Rack, waiting: [Claim]) -> Bool {
   }
 }
 
-spec fn is_first_in_line(waiting: [Claim], at: Int) -> Bool {
+spec fn is_first_in_queue(waiting: [Claim], at: Int) -> Bool {
   0 <= at < waiting.size and every i in 0..at { waiting[i].station != waiting[at].station }
 }
 
 spec fn no_bump_is_due(rack: Rack, waiting: [Claim]) -> Bool {
   every at, waiter in waiting {
-    if waiter.is_urgent and is_first_in_line(waiting, at) { not rack.can_bump_for(waiter.station) }
+    if waiter.is_urgent and is_first_in_queue(waiting, at) { not rack.can_bump_for(waiter.station) }
   }
 }
 
@@ -74,7 +74,7 @@ spec fn has_part(waiting: [Claim], part: Part) -> Bool {
   any waiter in waiting { waiter.part == part }
 }
 
-spec fn line_length(waiting: [Claim], station: Position) -> Int {
+spec fn queue_length(waiting: [Claim], station: Position) -> Int {
   waiting.count(waiter => waiter.station == station)
 }
 
@@ -179,7 +179,7 @@ pub fn Cart.submit(edit self, wanted: Claim) -> Outcome {
   }
 
   // A new claim gets a slot if one in reach is free, or if it may bump and a part can move. If not,
-  // it waits, unless its station's line is full.
+  // it waits, unless its station's queue is full.
   spec is_new = not (old @rack).holds(wanted.part) and not has_part(old @waiting, wanted.part)
   spec may_bump = wanted.is_urgent and every waiter in old @waiting {
     if waiter.station == wanted.station { not waiter.is_urgent }
@@ -189,14 +189,14 @@ pub fn Cart.submit(edit self, wanted: Claim) -> Outcome {
     if (old @rack).has_room_for(wanted.station)
         or (may_bump and (old @rack).can_bump_for(wanted.station)) {
       result.answer is :slot(_)
-    } else if line_length(old @waiting, wanted.station) < 100 {
+    } else if queue_length(old @waiting, wanted.station) < 100 {
       result.answer == :wait
     } else {
       result.answer == :refused(:full)
     }
   }
 
-  // If it waits, it's last in line.
+  // If it waits, it's last in the queue.
   claim if is_new and result.answer is :wait {
     @waiting == old @waiting + [wanted] and @rack == old @rack and result.notices.is_empty()
   }
@@ -325,7 +325,7 @@ proof fn order_carries_over(first: [Claim], second: [Claim], third: [Claim], rel
 }
 
 // Serves waiting claims until none that's left can be served. One free slot may serve several,
-// since an urgent claim that comes to the front of its station's line may bump.
+// since an urgent claim that comes to the front of its station's queue may bump.
 fn serve_waiting(edit rack: Rack, edit waiting: List<Claim>) -> List<Notice> {
   proved require can_wait(rack, waiting)
   claim can_wait(rack, waiting) and rack.layout == old rack.layout
@@ -337,7 +337,7 @@ fn serve_waiting(edit rack: Rack, edit waiting: List<Claim>) -> List<Notice> {
   claim keeps_order(old waiting, waiting, released: none)
   claim every waiter in waiting { (old waiting).has(waiter) }
   claim every station: Position {
-    line_length(waiting, station) <= line_length(old waiting, station)
+    queue_length(waiting, station) <= queue_length(old waiting, station)
   }
 
   claim holds_only(rack, old rack, old waiting)
@@ -384,7 +384,7 @@ fn serve_next(edit rack: Rack, edit waiting: List<Claim>) -> (Claim, Placement)?
     rack.follows_from(old rack, served, placement) and any at in 0..(old waiting).size {
       (old waiting)[at] == served
         and waiting == (old waiting).without(at)
-        and is_first_in_line(old waiting, at)
+        and is_first_in_queue(old waiting, at)
     }
   }
 
@@ -399,11 +399,11 @@ fn serve_next(edit rack: Rack, edit waiting: List<Claim>) -> (Claim, Placement)?
 
   prove every at in 0..waiting.size {
     if start.can_serve(rack.layout, at) {
-      is_first_in_line(waiting, at) and has_way_in(rack, waiting[at])
+      is_first_in_queue(waiting, at) and has_way_in(rack, waiting[at])
     }
   }
 
-  firsts = firsts_in_line(waiting)
+  firsts = firsts_in_queues(waiting)
   for tried, at in firsts {
     invariant rack == old rack
     invariant every i in firsts[..tried] {
@@ -438,10 +438,10 @@ spec fn has_way_in(rack: Rack, wanted: Claim) -> Bool {
 }
 
 // Where each station's first claim is in `waiting`, oldest first.
-fn firsts_in_line(waiting: [Claim]) -> List<Int> {
-  claim every at in result { is_first_in_line(waiting, at) }
+fn firsts_in_queues(waiting: [Claim]) -> List<Int> {
+  claim every at in result { is_first_in_queue(waiting, at) }
   claim every at in 0..waiting.size {
-    if is_first_in_line(waiting, at) { result.has(at) }
+    if is_first_in_queue(waiting, at) { result.has(at) }
   }
 
   claim every waiter in waiting {
@@ -452,7 +452,7 @@ fn firsts_in_line(waiting: [Claim]) -> List<Int> {
 
   var firsts = List<Int>(), has_first = [false; max_slots]
   for at, waiter in waiting {
-    invariant every first in firsts { first < at and is_first_in_line(waiting, first) }
+    invariant every first in firsts { first < at and is_first_in_queue(waiting, first) }
     invariant every i in 0..at { has_first[waiting[i].station] }
     invariant every station in 0..max_slots {
       if has_first[station] {
@@ -487,7 +487,7 @@ pub fn Cart.claims_of(self, station: Position) -> List<(Part, Answer)> {
   }
 
   claim result.size
-    == @rack.slots.count(content => content?.station == station) + line_length(@waiting, station)
+    == @rack.slots.count(content => content?.station == station) + queue_length(@waiting, station)
 
   var claims = List<(Part, Answer)>()
   for slot, content in @rack.slots {

@@ -3,7 +3,7 @@ import ./cart { Cart }
 import ./layout { Layout }
 import ./model { Model, Step }
 
-fn take_step(edit cart: Cart, step: Step) -> List<Change> {
+fn changes_of_step(edit cart: Cart, step: Step) -> List<Change> {
   match step {
     :submit(wanted) => cart.submit_with_changes(wanted).1
     :release(station, part) => cart.release_with_changes(station, part).1
@@ -25,7 +25,7 @@ test "a ledger of the changes restores the very same cart" (
     _ = model.apply(step)
 
     before = cart
-    changes = take_step(edit cart, step)
+    changes = changes_of_step(edit cart, step)
     expect changes.is_empty() == (cart == before)
     ledger.apply(changes)
 

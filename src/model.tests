@@ -54,7 +54,7 @@ fn Model.seat(edit self, at: Int, edit notices: List<Notice>) -> Position? {
   none
 }
 
-// Whether this entry is next in its station's line, and would get a slot if it were tried now.
+// Whether this entry is next in its station's queue, and would get a slot if it were tried now.
 fn Model.could_serve(self, at: Int) -> Bool {
   if @entries[at].slot is not none or not @ahead_of(at).is_empty() { return false }
   var trial = copy self, unsent = List<Notice>()
@@ -134,7 +134,7 @@ pub fn Model.apply(edit self, step: Step) -> Outcome {
 }
 
 // Takes the step in both, and expects the same outcome and the same claims afterward.
-fn take_step(edit cart: Cart, edit model: Model, step: Step) -> Outcome {
+fn compare_step(edit cart: Cart, edit model: Model, step: Step) -> Outcome {
   actual = match step {
     :submit(wanted) => cart.submit(wanted)
     :release(station, part) => cart.release(station, part)
@@ -168,7 +168,7 @@ fn compare(size: Int, reach: Int, seed: u64) -> Int {
   var rng = random.new(seed), bumps = 0
   for _ in 0..300 {
     step = model.random_step(edit rng)
-    bumps += take_step(edit cart, edit model, step).notices.count(notice => notice is :moved(_))
+    bumps += compare_step(edit cart, edit model, step).notices.count(notice => notice is :moved(_))
   }
 
   bumps
@@ -198,7 +198,7 @@ fn compare_restarts(seed: u64) -> Restarts {
   for _ in 0..10 {
     for _ in 0..30 {
       step = model.random_step(edit rng)
-      _ = take_step(edit cart, edit model, step)
+      _ = compare_step(edit cart, edit model, step)
     }
 
     layout = Layout { slot_count: 5 + rng.below(4), reach: rng.below(3) }
@@ -234,26 +234,26 @@ test "the random restarts lead to refusals, grants and bumps" {
 // What became of station 0's urgent claims while it had 100 waiting.
 data AtLimit { bumps: Int = 0, refusals: Int = 0 }
 
-// Random steps alone never reach the limit, so here station 0 fills its line before each of them.
+// Random steps alone never reach the limit, so here station 0 fills its queue before each of them.
 fn compare_at_limit(seed: u64) -> AtLimit {
   var cart = Cart(Layout { slot_count: 6, reach: 1 }), model = Model { size: 6, reach: 1 }
   var rng = random.new(seed), seen = AtLimit {}, fillers = 0
 
   // Its neighbors get in first, so that it has parts to bump.
   for station in [1, 5] {
-    _ = take_step(edit cart, edit model, :submit(Claim { part: "p{station}", station }))
+    _ = compare_step(edit cart, edit model, :submit(Claim { part: "p{station}", station }))
   }
 
   for n in 0..20 {
     loop {
       fillers += 1
       filler = Claim { part: "f{fillers}", station: 0 }
-      if take_step(edit cart, edit model, :submit(filler)).answer == :refused(:full) { break }
+      if compare_step(edit cart, edit model, :submit(filler)).answer == :refused(:full) { break }
     }
 
     if rng.below(4) == 0 {
       urgent = Claim { part: "u{n}", station: 0, is_urgent: true }
-      outcome = take_step(edit cart, edit model, :submit(urgent))
+      outcome = compare_step(edit cart, edit model, :submit(urgent))
       if outcome.answer == :refused(:full) { seen.refusals += 1 }
       seen.bumps += outcome.notices.size
     } else if rng.below(4) == 0 and rng.choice(model.entries) is some(entry) {
@@ -264,10 +264,10 @@ fn compare_at_limit(seed: u64) -> AtLimit {
         :release(wanted.station, wanted.part)
       }
 
-      _ = take_step(edit cart, edit model, step)
+      _ = compare_step(edit cart, edit model, step)
     } else {
       step = model.random_step(edit rng)
-      _ = take_step(edit cart, edit model, step)
+      _ = compare_step(edit cart, edit model, step)
     }
   }
 

@@ -77,7 +77,7 @@ fn run_command(edit cart: Cart, station: Position, command: Command) {
       Journal.record(changes)
       report(station, part, outcome)
     }
-    :list => Outboxes.post(station, protocol.listing(cart.claims_of(station)))
+    :list => Outboxes.post(station, protocol.station_listing(cart.claims_of(station)))
   }
 }
 

@@ -60,7 +60,7 @@ pub fn notice_line(notice: Notice) -> (Position, Text) {
   }
 }
 
-pub fn listing(claims: [(Part, Answer)]) -> Text {
+pub fn station_listing(claims: [(Part, Answer)]) -> Text {
   var lines = "CLAIMS {claims.size}\n"
   for (part, answer) in claims { lines.add(answer_line(part, answer)) }
 

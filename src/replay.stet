@@ -20,7 +20,7 @@ spec fn Picture.after(self, notice: Notice) -> Picture? {
       if not (from < @slots.size and @slots[from] == held and @is_free(to)) { return none }
       Picture { slots: @slots.with_item_at(to, held).with_item_at(from, none), waiting: @waiting }
     }
-    // This very claim was first in its station's line, and the slot was free.
+    // This very claim was first in its station's queue, and the slot was free.
     :granted(served, slot) => {
       at = try @waiting.find_where(waiter => waiter.station == served.station)
       if not (@waiting[at] == served and @is_free(slot)) { return none }

@@ -7,7 +7,7 @@ pub data Snapshot { slots: List<Claim?> = [], waiting: List<Claim> = [] }
 
 pub type RestoreError =
   | misfit(Part)    // Its station or its slot is off the cart, or the slot is out of reach.
-  | conflict(Part)  // It's claimed twice, or its station's line is too long. No cart saves that.
+  | conflict(Part)  // It's claimed twice, or its station's queue is too long. No cart saves that.
 
 spec fn fits_slot(layout: Layout, held: Claim, slot: Position) -> Bool {
   held.station < layout.slot_count
@@ -33,14 +33,14 @@ spec fn has_distinct_parts(slots: [Claim?]) -> Bool {
   }
 }
 
-// No part is claimed twice, and no line is too long. That's so of every cart.
+// No part is claimed twice, and no station's queue is too long. That's so of every cart.
 spec fn is_consistent(slots: [Claim?], waiting: [Claim]) -> Bool {
   has_distinct_parts(slots)
     and waiting.all_distinct(waiter => waiter.part)
     and (every content in slots {
       if content is some(held) { not has_part(waiting, held.part) }
     })
-    and every station: Position { line_length(waiting, station) <= 100 }
+    and every station: Position { queue_length(waiting, station) <= 100 }
 }
 
 // Both have the same parts in the same slots, though one may have more empty slots at its end.
@@ -113,26 +113,27 @@ fn restore_rack(layout: Layout, slots: [Claim?]) -> Rack {
 }
 
 fn check_waiting(rack: Rack, waiting: [Claim]) {
-  spec is_in_limit = every station: Position { line_length(waiting, station) <= 100 }
+  spec is_in_limit = every station: Position { queue_length(waiting, station) <= 100 }
   claim succeeds == (can_wait(rack, waiting) and is_in_limit)
   claim if fails :misfit(part) { has_waiting_misfit(rack.layout, waiting, part) }
   claim if fails :conflict(_) { not is_consistent(rack.slots, waiting) }
 
-  var parts = Set<Part>(), line_lengths = [0; max_slots]
+  var parts = Set<Part>(), queue_lengths = [0; max_slots]
   for at, waiter in waiting {
     invariant every part: Part { parts.has(part) == has_part(waiting[..at], part) }
     invariant every station: Position {
-      line_lengths[station] == line_length(waiting[..at], station) and line_lengths[station] <= 100
+      queue_lengths[station] == queue_length(waiting[..at], station)
+        and queue_lengths[station] <= 100
     }
 
     if not rack.layout.has(waiter.station) { fail RestoreError.misfit(waiter.part) }
 
     is_claimed = parts.has(waiter.part) or rack.slot_of(waiter.part) is not none
-    if is_claimed or line_lengths[waiter.station] >= max_waiting_per_station {
+    if is_claimed or queue_lengths[waiter.station] >= max_waiting_per_station {
       fail RestoreError.conflict(waiter.part)
     }
 
     parts.add(waiter.part)
-    line_lengths[waiter.station] += 1
+    queue_lengths[waiter.station] += 1
   }
 }

@@ -9,9 +9,9 @@ spec fn Picture.can_bump_for(self, layout: Layout, station: Position) -> Bool {
   }
 }
 
-// Whether this waiting claim is first in its station's line, and could have a slot now.
+// Whether this waiting claim is first in its station's queue, and could have a slot now.
 spec fn Picture.can_serve(self, layout: Layout, at: Int) -> Bool {
-  is_first_in_line(@waiting, at)
+  is_first_in_queue(@waiting, at)
     and (@has_room_for(layout, @waiting[at].station)
       or (@waiting[at].is_urgent and @can_bump_for(layout, @waiting[at].station)))
 }
@@ -38,14 +38,14 @@ spec fn Picture.serves_in_turn(self, layout: Layout, notices: [Notice]) -> Bool 
   }
 }
 
-// The harm to rule out is a line that stands still while a part that could have waited gets a slot.
-// So a normal claim's slot was no use to any urgent claim that's first at its station: that station
-// didn't reach it, and nor did the station of any part that it might have bumped.
+// The harm to rule out is an assembly line that stands still while a part that could have waited
+// gets a slot. So a normal claim's slot was no use to any urgent claim that's first at its station:
+// that station didn't reach it, and nor did the station of any part that it might have bumped.
 spec fn Picture.spares_urgent_claims(self, layout: Layout, notices: [Notice]) -> Bool {
   every at, notice in notices {
     if notice is :granted(served, slot) and not served.is_urgent {
       @replay(notices[..at]) is some(then) and every i, waiter in then.waiting {
-        if waiter.is_urgent and is_first_in_line(then.waiting, i) {
+        if waiter.is_urgent and is_first_in_queue(then.waiting, i) {
           not then.could_use(layout, waiter.station, slot)
         }
       }

@@ -13,7 +13,7 @@ with scenarios
 const taken_port = 8092
 
 // The next three functions write README.md's lines again, so as not to depend on protocol.stet.
-fn expected_cart(model: Model) -> Text {
+fn expected_cart_listing(model: Model) -> Text {
   var lines = "CART {model.entries.size}\n"
   for entry in model.entries.sorted_by(entry => entry.slot else model.size) {
     wanted = entry.wanted
@@ -27,7 +27,7 @@ fn expected_cart(model: Model) -> Text {
   lines
 }
 
-fn expected_listing(model: Model, station: Int) -> Text {
+fn expected_station_listing(model: Model, station: Int) -> Text {
   own = model.entries.filter(entry => entry.wanted.station == station)
   var lines = "CLAIMS {own.size}\n"
   for entry in own.sorted_by(entry => entry.slot else model.size) {
@@ -75,7 +75,7 @@ fn compare_with_model(seed: u64, restarts: Bool = false) -> Text {
     }
 
     if not is_connected[asker] {
-      expect send("s{asker}", "STATION {asker}\n") == expected_listing(model, asker)
+      expect send("s{asker}", "STATION {asker}\n") == expected_station_listing(model, asker)
       is_connected[asker] = true
     }
 
@@ -89,7 +89,7 @@ fn compare_with_model(seed: u64, restarts: Bool = false) -> Text {
     if rng.below(6) == 0 {
       close("s{asker}")
       is_connected[asker] = false
-      expect read_cart() == expected_cart(model)
+      expect read_cart() == expected_cart_listing(model)
     }
 
     if restarts and rng.below(10) == 0 {
@@ -125,7 +125,7 @@ fn restart_with_model(edit model: Model, edit rng: random.Rng) {
   }
 
   restart(reach: model.reach)
-  expect read_cart() == expected_cart(model)
+  expect read_cart() == expected_cart_listing(model)
 }
 
 // A claim that doesn't fit is reported before the address is tried.
