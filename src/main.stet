@@ -1,20 +1,13 @@
 import cli
 import error
 import io
-import net { LocalPort }
-import serving
+import net
 import tasks
-import server/listener
-import server/mailbox
 import server/wal
-import ./cart { Cart, changes_of_notices }
-import ./door { Door }
-import ./journal { Journal, Recorded }
+import ./cart { Cart }
+import ./journal { Journal }
 import ./layout { Layout, SlotCount }
-import ./ledger { Ledger }
-import ./outbox { Outboxes }
-import ./owner { Requests }
-import ./readers { Readers }
+import ./saving
 import ./talk
 
 // Serves a cart's slots to the stations of an assembly line.
@@ -38,52 +31,25 @@ fn main() {
       tasks.quit(io.report(1, "can't use the data folder {folder}: {e}"))
     }
     none => with Journal = journal.Unsaved {} {
-      serve(options.listen, listen(options.listen), Cart(layout))
+      talk.serve(options.listen, listen(options.listen), Cart(layout))
     }
   }
 }
 
-fn serve_saved(address: net.Address, layout: Layout, folder: Path) {
-  with Recorded = Ledger() {
-    var log = journal.open(folder)
-    (cart, notices) = Cart.restore(layout, Recorded.snapshot()) catch e {
-      match e {
-        :misfit(part) =>
-          tasks.quit(io.report(2, "the saved claim for {part} doesn't fit this size and reach"))
-        :conflict(part) => fail error.other("it's damaged: no cart could have the claim for {part}")
-      }
-    }
-
-    socket = listen(address)
-    with wal.Wal = edit log {
-      with Journal = journal.OnDisk {} {
-        Journal.record(changes_of_notices(notices))
-        journal.run(folder, () => serve(address, socket, cart))
-      }
+fn serve_saved(address: net.Address, layout: Layout, path: Path) {
+  folder = saving.open(path)
+  (cart, notices) = Cart.restore(layout, folder.snapshot()) catch e {
+    match e {
+      :misfit(part) =>
+        tasks.quit(io.report(2, "the saved claim for {part} doesn't fit this size and reach"))
+      :conflict(part) => fail error.other("it's damaged: no cart could have the claim for {part}")
     }
   }
+
+  saving.serve(folder, notices, address, listen(address), cart)
 }
 
-// Connections wait in the system's queue from here until `serve`.
+// Connections wait in the system's queue from here until `talk.serve`.
 fn listen(address: net.Address) -> net.Conn {
   net.listen(address.host, address.port) catch e { tasks.quit(io.report(1, "{e}")) }
-}
-
-fn serve(address: net.Address, socket: net.Conn, cart: Cart) {
-  _serving = serving.begin()
-  port = LocalPort.of_conn(socket) else address.port.number()
-  Console.line("listening on {address.line_with_port(port)}")
-  with Requests = mailbox.new(),
-      Outboxes = outbox.new(),
-      Readers = readers.new(),
-      Door = door.new(talk.options.effective_max_connections()) {
-    listener.serve_on(
-      socket,
-      talk.options,
-      () => door.accept(socket),
-      connection => talk.handle_connection(edit connection, cart.rack.layout),
-      talk.send_goodbye,
-      background: () => owner.run(cart),
-    )
-  }
 }
