@@ -18,8 +18,8 @@ pub type Answer = slot(Position) | wait | released | refused(Refusal)
 // What a station is told without asking.
 pub type Notice = granted(to: Claim, slot: Position) | moved(Move)
 
-// `is_repeat` is set if the station already had the claim, and repeating it changed nothing.
-pub data Outcome { answer: Answer, notices: List<Notice> = [], is_repeat: Bool = false }
+// What a command led to. `answer` is for the station that asked, and `changes` are to be saved.
+pub data Outcome { answer: Answer, notices: List<Notice> = [], changes: List<Change> = [] }
 
 // `waiting` has the claims of all stations, oldest first.
 pub type Cart { pub readonly rack: Rack, pub readonly waiting: List<Claim> = [] }
@@ -131,19 +131,19 @@ pub fn Cart.new(layout: Layout) -> Cart {
 pub fn Cart.submit(edit self, wanted: Claim) -> Outcome {
   require @rack.layout.has(wanted.station)
   claim terminates
+  claim leads_to(old self, result.changes, self)
   claim keeps_parts(old @rack, @rack, result.notices, released: none)
   spec marked = marked_by(old @waiting, wanted)
   claim keeps_claims(marked, @waiting, @rack, result.notices, released: none)
   claim keeps_order(old @waiting, @waiting, released: none)
   claim if not wanted.is_urgent { result.notices.is_empty() }
   claim if result.answer is :refused(_) or (old @rack).holds(wanted.part) {
-    self == old self and result.notices.is_empty()
+    self == old self and result.notices.is_empty() and result.changes.is_empty()
   }
 
-  claim if result.is_repeat { self == old self }
   claim if (old @rack).holds(wanted.part)
       or (has_part(old @waiting, wanted.part) and not wanted.is_urgent) {
-    result.is_repeat or result.answer is :refused(_)
+    self == old self and result.changes.is_empty()
   }
 
   claim if result.answer is :slot(slot) {
@@ -232,24 +232,30 @@ pub fn Cart.submit(edit self, wanted: Claim) -> Outcome {
 
   if @rack.slot_of(wanted.part) is some(slot) {
     if @rack.slots[slot]?.station != wanted.station { return refusal(:taken) }
-    return Outcome { answer: :slot(slot), is_repeat: true }
+    return Outcome { answer: :slot(slot) }
   }
 
   if @waiting.find_where(waiter => waiter.part == wanted.part) is some(at) {
     if @waiting[at].station != wanted.station { return refusal(:taken) }
-    if not wanted.is_urgent or @waiting[at].is_urgent {
-      return Outcome { answer: :wait, is_repeat: true }
-    }
+    if not wanted.is_urgent or @waiting[at].is_urgent { return Outcome { answer: :wait } }
 
     @waiting[at] = wanted
-    return Outcome { answer: :wait, notices: serve_waiting(edit @rack, edit @waiting) }
+    notices = serve_waiting(edit @rack, edit @waiting)
+    proof changes_follow(picture_of(old @rack, old @waiting), :queued(wanted), notices)
+    return Outcome {
+      answer: :wait,
+      notices,
+      changes: [:queued(wanted)] + changes_of_notices(notices),
+    }
   }
 
   // A station with waiting claims has no free slot in reach, so a new claim can pass them only by a
   // bump. It may pass the normal ones, which couldn't have used that bump.
   is_behind_urgent = @waiting.any(waiter => waiter.station == wanted.station and waiter.is_urgent)
   if not is_behind_urgent and @rack.place(wanted) is some(placement) {
-    return Outcome { answer: :slot(placement.slot), notices: bump_notices(placement) }
+    notices = bump_notices(placement)
+    changes = changes_of_notices(notices) + [:placed(wanted, placement.slot)]
+    return Outcome { answer: :slot(placement.slot), notices, changes }
   }
 
   if @waiting.count(waiter => waiter.station == wanted.station) >= max_waiting_per_station {
@@ -257,7 +263,7 @@ pub fn Cart.submit(edit self, wanted: Claim) -> Outcome {
   }
 
   @waiting.push(wanted)
-  Outcome { answer: :wait }
+  Outcome { answer: :wait, changes: [:queued(wanted)] }
 }
 
 fn refusal(why: Refusal) -> Outcome { Outcome { answer: :refused(why) } }
@@ -269,6 +275,7 @@ fn bump_notices(placement: Placement) -> List<Notice> {
 // Frees the part's slot, or withdraws its claim if that's still waiting.
 pub fn Cart.release(edit self, station: Position, part: Part) -> Outcome {
   claim terminates
+  claim leads_to(old self, result.changes, self)
   claim keeps_parts(old @rack, @rack, result.notices, released: part)
   claim keeps_claims(old @waiting, @waiting, @rack, result.notices, released: part)
   claim keeps_order(old @waiting, @waiting, released: part)
@@ -285,6 +292,7 @@ pub fn Cart.release(edit self, station: Position, part: Part) -> Outcome {
     result.answer == :refused(if is_claimed { :taken } else { :unknown })
       and self == old self
       and result.notices.is_empty()
+      and result.changes.is_empty()
   }
 
   // A released part has left both the slots and the queue.
@@ -313,7 +321,8 @@ pub fn Cart.release(edit self, station: Position, part: Part) -> Outcome {
   spec unserved = @waiting
   notices = serve_waiting(edit @rack, edit @waiting)
   proof order_carries_over(old @waiting, unserved, @waiting, part)
-  Outcome { answer: :released, notices }
+  proof changes_follow(picture_of(old @rack, old @waiting), :released(part), notices)
+  Outcome { answer: :released, notices, changes: [:released(part)] + changes_of_notices(notices) }
 }
 
 // Withdrawing a claim and then serving others keeps the order, since each of those steps does.

@@ -29,8 +29,13 @@ test "a station at its limit may still bump, since that claim doesn't wait" {
   var cart = cart_at_limit()
   waiting = cart.waiting
   move = Move { held: Claim { part: "hose", station: 2 }, from: 2, to: 3 }
-  expect cart.submit(Claim { part: "seal", station: 1, is_urgent: true })
-    == Outcome { answer: :slot(2), notices: [:moved(move)] }
+  seal = Claim { part: "seal", station: 1, is_urgent: true }
+  expect cart.submit(seal) == Outcome {
+    answer: :slot(2),
+    notices: [:moved(move)],
+    changes: [:moved(2, 3), :placed(seal, 2)],
+  }
+
   expect cart.waiting == waiting
 }
 

@@ -8,47 +8,6 @@ pub type Change =
   | moved(from: Position, to: Position)  // The part in one slot went to a free one.
   | released(Part)                       // It left its slot or the queue.
 
-// Decides a claim as `submit` does, and also returns what has to be saved.
-pub fn Cart.submit_with_changes(edit self, wanted: Claim) -> (Outcome, List<Change>) {
-  require @rack.layout.has(wanted.station)
-  claim Cart.submit.calls.size == 1 and any Cart.submit(_, _) returned told { result.0 == told }
-  claim leads_to(old self, result.1, self)
-
-  spec start = picture_of(@rack, @waiting)
-  outcome = @submit(wanted)
-  caused = changes_of_notices(outcome.notices)
-  proof notices_carry_over(start, outcome.notices, caused)
-  proof first_then_rest(start, :queued(wanted), caused)
-  spec marked = picture_of(old @rack, marked_by(old @waiting, wanted))
-  proof notices_carry_over(marked, outcome.notices, caused)
-  changes: List<Change> = match outcome.answer {
-    :slot(slot) if not outcome.is_repeat => caused + [:placed(wanted, slot)]
-    :wait if not outcome.is_repeat => [:queued(wanted)] + caused
-    else => []
-  }
-
-  (outcome, changes)
-}
-
-// Decides a release as `release` does, and also returns what has to be saved.
-pub fn Cart.release_with_changes(
-  edit self,
-  station: Position,
-  part: Part,
-) -> (Outcome, List<Change>) {
-  claim Cart.release.calls.size == 1
-    and any Cart.release(_, _, _) returned told { result.0 == told }
-  claim leads_to(old self, result.1, self)
-
-  spec start = picture_of(@rack, @waiting)
-  outcome = @release(station, part)
-  if outcome.answer is not :released { return (outcome, []) }
-  caused = changes_of_notices(outcome.notices)
-  proof first_then_rest(start, :released(part), caused)
-  proof notices_carry_over(start.without(part), outcome.notices, caused)
-  (outcome, [:released(part)] + caused)
-}
-
 pub fn changes_of_notices(notices: [Notice]) -> List<Change> { notices.map(change_of) }
 
 fn change_of(notice: Notice) -> Change {
@@ -95,6 +54,20 @@ spec fn Picture.changed_by_all(self, changes: [Change]) -> Picture? {
 pub spec fn leads_to(before: Cart, changes: [Change], after: Cart) -> Bool {
   picture_of(before.rack, before.waiting).changed_by_all(changes)
     == picture_of(after.rack, after.waiting)
+}
+
+// A command's own change, and then those made of its notices, end where the notices do.
+proof fn changes_follow(start: Picture, first: Change, notices: [Notice]) {
+  claim if start.changed_by(first) is some(next)
+      and next.waiting.all_distinct(waiter => waiter.part)
+      and next.replay(notices) is some(end) {
+    start.changed_by_all([first] + notices.map(change_of)) == end
+  }
+
+  next = start.changed_by(first) else return
+  if not next.waiting.all_distinct(waiter => waiter.part) { return }
+  first_then_rest(start, first, notices.map(change_of))
+  notices_carry_over(next, notices, notices.map(change_of))
 }
 
 // The changes that are made of some notices do what those notices tell.

@@ -5,8 +5,8 @@ import ./model { Model, Step }
 
 fn changes_of_step(edit cart: Cart, step: Step) -> List<Change> {
   match step {
-    :submit(wanted) => cart.submit_with_changes(wanted).1
-    :release(station, part) => cart.release_with_changes(station, part).1
+    :submit(wanted) => cart.submit(wanted).changes
+    :release(station, part) => cart.release(station, part).changes
   }
 }
 

@@ -1,11 +1,14 @@
 // Compares the cart with a slow, plain model, which is written from SPEC.md and NOTES.md and calls
 // none of the cart's code.
 import random
-import ./cart { Cart, Notice, Outcome, Snapshot }
+import ./cart { Answer, Cart, Notice, Outcome, Snapshot }
 import ./layout { Layout, Position }
 import ./rack { Claim, Move, Part }
 
 pub data Entry { wanted: Claim, slot: Position? = none }
+
+// What the stations are told of a command.
+pub data Told { answer: Answer, notices: List<Notice> = [] }
 
 // `entries` has every claim, oldest first, whether or not it has a slot.
 pub data Model { size: Int, reach: Int, entries: List<Entry> = [] }
@@ -73,15 +76,13 @@ fn Model.settle(edit self) -> List<Notice> {
 }
 
 // Unlike the cart, this settles after a new claim too, which shows that there's never a need to.
-fn Model.submit(edit self, wanted: Claim) -> Outcome {
+fn Model.submit(edit self, wanted: Claim) -> Told {
   if @entries.find_where(entry => entry.wanted.part == wanted.part) is some(at) {
-    if @entries[at].wanted.station != wanted.station { return Outcome { answer: :refused(:taken) } }
-    if @entries[at].slot is some(slot) { return Outcome { answer: :slot(slot), is_repeat: true } }
+    if @entries[at].wanted.station != wanted.station { return Told { answer: :refused(:taken) } }
+    if @entries[at].slot is some(slot) { return Told { answer: :slot(slot) } }
 
-    before = @entries
     if wanted.is_urgent { @entries[at].wanted.is_urgent = true }
-    notices = @settle()
-    return Outcome { answer: :wait, notices, is_repeat: @entries == before }
+    return Told { answer: :wait, notices: @settle() }
   }
 
   newest = @entries.size
@@ -89,23 +90,23 @@ fn Model.submit(edit self, wanted: Claim) -> Outcome {
   var notices = List<Notice>()
   may_pass = @ahead_of(newest).all(entry => wanted.is_urgent and not entry.wanted.is_urgent)
   if may_pass and @seat(newest, edit notices) is some(slot) {
-    return Outcome { answer: :slot(slot), notices: notices + @settle() }
+    return Told { answer: :slot(slot), notices: notices + @settle() }
   }
 
   if @ahead_of(newest).size == 100 {
     _ = @entries.pop()
-    return Outcome { answer: :refused(:full) }
+    return Told { answer: :refused(:full) }
   }
 
-  Outcome { answer: :wait, notices: @settle() }
+  Told { answer: :wait, notices: @settle() }
 }
 
-fn Model.release(edit self, station: Position, part: Part) -> Outcome {
+fn Model.release(edit self, station: Position, part: Part) -> Told {
   at = @entries.find_where(entry => entry.wanted.part == part)
-    else return Outcome { answer: :refused(:unknown) }
-  if @entries[at].wanted.station != station { return Outcome { answer: :refused(:taken) } }
+    else return Told { answer: :refused(:unknown) }
+  if @entries[at].wanted.station != station { return Told { answer: :refused(:taken) } }
   _ = @entries.remove(at)
-  Outcome { answer: :released, notices: @settle() }
+  Told { answer: :released, notices: @settle() }
 }
 
 // The parts whose claims wouldn't fit a cart of this size and reach.
@@ -126,21 +127,24 @@ pub fn Model.resize(edit self, size: Int, reach: Int) -> List<Notice> {
 
 pub type Step = submit(Claim) | release(station: Position, part: Part)
 
-pub fn Model.apply(edit self, step: Step) -> Outcome {
+pub fn Model.apply(edit self, step: Step) -> Told {
   match step {
     :submit(wanted) => @submit(wanted)
     :release(station, part) => @release(station, part)
   }
 }
 
-// Takes the step in both, and expects the same outcome and the same claims afterward.
+// Takes the step in both, and expects the same answer, notices and claims. The cart has something
+// to save just when the model's claims have changed.
 fn compare_step(edit cart: Cart, edit model: Model, step: Step) -> Outcome {
   actual = match step {
     :submit(wanted) => cart.submit(wanted)
     :release(station, part) => cart.release(station, part)
   }
 
-  expect actual == model.apply(step)
+  before = model.entries
+  expect Told { answer: actual.answer, notices: actual.notices } == model.apply(step)
+  expect actual.changes.is_empty() == (model.entries == before)
   expect_same_claims(cart, model)
   actual
 }

@@ -68,13 +68,13 @@ fn run_command(edit cart: Cart, station: Position, command: Command) {
 
   match command {
     :submit(part, is_urgent) => {
-      (outcome, changes) = cart.submit_with_changes(Claim { part, station, is_urgent })
-      Journal.record(changes)
+      outcome = cart.submit(Claim { part, station, is_urgent })
+      Journal.record(outcome.changes)
       report(station, part, outcome)
     }
     :release(part) => {
-      (outcome, changes) = cart.release_with_changes(station, part)
-      Journal.record(changes)
+      outcome = cart.release(station, part)
+      Journal.record(outcome.changes)
       report(station, part, outcome)
     }
     :list => Outboxes.post(station, protocol.station_listing(cart.claims_of(station)))

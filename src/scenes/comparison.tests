@@ -1,8 +1,7 @@
 // Compares every line that the server sends with what the model in ../model.tests leads to.
 import random
 import server/scenarios { close, kill, listen_at, power_loss, send_sigterm }
-import ../cart { Outcome }
-import ../model { Model }
+import ../model { Model, Told }
 import ../main {
   expect_no_start, read_cart, receive, restart, saving_options, send, with_saving_server,
   with_server,
@@ -39,16 +38,16 @@ fn expected_station_listing(model: Model, station: Int) -> Text {
 }
 
 // What each of the six stations should hear when `asker` sends a command about `part`.
-fn expected_lines(asker: Int, part: Str, outcome: Outcome) -> List<Text> {
+fn expected_lines(asker: Int, part: Str, told: Told) -> List<Text> {
   var heard = List<Text>.filled(6, "")
-  heard[asker] = match outcome.answer {
+  heard[asker] = match told.answer {
     :slot(slot) => "SLOT {part} {slot}\n"
     :wait => "WAIT {part}\n"
     :released => "RELEASED {part}\n"
     :refused(why) => "REFUSED {part} {why.name}\n"
   }
 
-  for notice in outcome.notices {
+  for notice in told.notices {
     match notice {
       :granted(served, slot) => heard[served.station].add("GRANTED {served.part} {slot}\n")
       :moved(move) => heard[move.held.station].add("MOVED {move.held.part} {move.from} {move.to}\n")
