@@ -412,28 +412,13 @@ fn serve_next(edit rack: Rack, edit waiting: List<Claim>) -> (Claim, Placement)?
     }
   }
 
-  firsts = firsts_in_queues(waiting)
-  for tried, at in firsts {
+  candidates = turn_order(waiting)
+  for tried, at in candidates {
     invariant rack == old rack
-    invariant every i in firsts[..tried] {
-      if waiting[i].is_urgent { not has_way_in(rack, waiting[i]) }
-    }
+    invariant every i in candidates[..tried] { not has_way_in(rack, waiting[i]) }
 
-    if not waiting[at].is_urgent { continue }
-    prove every other in 0..at {
-      if waiting[other].is_urgent { not start.can_serve(rack.layout, other) }
-    }
-
-    if rack.place(waiting[at]) is some(placement) { return (waiting.remove(at), placement) }
-  }
-
-  for tried, at in firsts {
-    invariant rack == old rack
-    invariant every i in firsts[..tried] { not has_way_in(rack, waiting[i]) }
-
-    if waiting[at].is_urgent { continue }
-    prove every other, rival in waiting {
-      if rival.is_urgent or other < at { not start.can_serve(rack.layout, other) }
+    prove every other in 0..waiting.size {
+      if goes_before(waiting, other, at) { not start.can_serve(rack.layout, other) }
     }
 
     if rack.place(waiting[at]) is some(placement) { return (waiting.remove(at), placement) }
@@ -442,12 +427,19 @@ fn serve_next(edit rack: Rack, edit waiting: List<Claim>) -> (Claim, Placement)?
   none
 }
 
+spec fn goes_before(waiting: [Claim], a: Int, b: Int) -> Bool {
+  0 <= a < waiting.size
+    and 0 <= b < waiting.size
+    and if waiting[a].is_urgent == waiting[b].is_urgent { a < b } else { waiting[a].is_urgent }
+}
+
 spec fn has_way_in(rack: Rack, wanted: Claim) -> Bool {
   rack.has_room_for(wanted.station) or (wanted.is_urgent and rack.can_bump_for(wanted.station))
 }
 
-// Where each station's first claim is in `waiting`, oldest first.
-fn firsts_in_queues(waiting: [Claim]) -> List<Int> {
+// Where each station's first claim is in `waiting`. The urgent ones come first, and each kind is
+// oldest first.
+fn turn_order(waiting: [Claim]) -> List<Int> {
   claim every at in result { is_first_in_queue(waiting, at) }
   claim every at in 0..waiting.size {
     if is_first_in_queue(waiting, at) { result.has(at) }
@@ -457,24 +449,33 @@ fn firsts_in_queues(waiting: [Claim]) -> List<Int> {
     any at in result { waiting[at].station == waiter.station }
   }
 
-  claim result.is_sorted()
+  claim every i in 0..result.size {
+    every j in i + 1..result.size { goes_before(waiting, result[i], result[j]) }
+  }
 
-  var firsts = List<Int>(), has_first = [false; max_slots]
+  var urgent = List<Int>(), normal = List<Int>(), has_first = [false; max_slots]
   for at, waiter in waiting {
-    invariant every first in firsts { first < at and is_first_in_queue(waiting, first) }
+    invariant every first in urgent {
+      first < at and is_first_in_queue(waiting, first) and waiting[first].is_urgent
+    }
+
+    invariant every first in normal {
+      first < at and is_first_in_queue(waiting, first) and not waiting[first].is_urgent
+    }
+
     invariant every i in 0..at { has_first[waiting[i].station] }
     invariant every station in 0..max_slots {
       if has_first[station] {
-        any first in firsts { waiting[first].station == station }
+        any first in urgent + normal { waiting[first].station == station }
       }
     }
 
     if has_first[waiter.station] { continue }
     has_first[waiter.station] = true
-    firsts.push(at)
+    if waiter.is_urgent { urgent.push(at) } else { normal.push(at) }
   }
 
-  firsts
+  urgent + normal
 }
 
 // The station's parts that hold a slot, by slot, and then those that wait, oldest first.
