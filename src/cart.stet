@@ -29,10 +29,18 @@ pub type Cart { pub readonly rack: Rack, pub readonly waiting: List<Claim> = [] 
   claim every waiter in @waiting { not @rack.has_room_for(waiter.station) }
   // Nor does an urgent claim that's first in its station's queue, while it could bump.
   claim no_bump_is_due(@rack, @waiting)
-  // No station has more than 100 claims waiting.
-  claim every station: Position { queue_length(@waiting, station) <= 100 }
+  // No station has more claims waiting than it may.
+  claim is_within_limit(@waiting)
   // Reach is judged by the layout that the cart began with.
   claim every method { @rack.layout == old @rack.layout }
+
+// How many waiting claims README.md allows a station. It's apart from `max_waiting_per_station`, so
+// that a slip in that fails a proof.
+spec fn stated_limit() -> Int { 100 }
+
+spec fn is_within_limit(waiting: [Claim]) -> Bool {
+  every station: Position { queue_length(waiting, station) <= stated_limit() }
+}
 
 spec fn can_wait(rack: Rack, waiting: [Claim]) -> Bool {
   waiting.all_distinct(waiter => waiter.part) and every waiter in waiting {
@@ -189,7 +197,7 @@ pub fn Cart.submit(edit self, wanted: Claim) -> Outcome {
     if (old @rack).has_room_for(wanted.station)
         or (may_bump and (old @rack).can_bump_for(wanted.station)) {
       result.answer is :slot(_)
-    } else if queue_length(old @waiting, wanted.station) < 100 {
+    } else if queue_length(old @waiting, wanted.station) < stated_limit() {
       result.answer == :wait
     } else {
       result.answer == :refused(:full)

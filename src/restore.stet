@@ -40,7 +40,7 @@ spec fn is_consistent(slots: [Claim?], waiting: [Claim]) -> Bool {
     and (every content in slots {
       if content is some(held) { not has_part(waiting, held.part) }
     })
-    and every station: Position { queue_length(waiting, station) <= 100 }
+    and is_within_limit(waiting)
 }
 
 // Both have the same parts in the same slots, though one may have more empty slots at its end.
@@ -113,8 +113,7 @@ fn restore_rack(layout: Layout, slots: [Claim?]) -> Rack {
 }
 
 fn check_waiting(rack: Rack, waiting: [Claim]) {
-  spec is_in_limit = every station: Position { queue_length(waiting, station) <= 100 }
-  claim succeeds == (can_wait(rack, waiting) and is_in_limit)
+  claim succeeds == (can_wait(rack, waiting) and is_within_limit(waiting))
   claim if fails :misfit(part) { has_waiting_misfit(rack.layout, waiting, part) }
   claim if fails :conflict(_) { not is_consistent(rack.slots, waiting) }
 
@@ -123,7 +122,7 @@ fn check_waiting(rack: Rack, waiting: [Claim]) {
     invariant every part: Part { parts.has(part) == has_part(waiting[..at], part) }
     invariant every station: Position {
       queue_lengths[station] == queue_length(waiting[..at], station)
-        and queue_lengths[station] <= 100
+        and queue_lengths[station] <= stated_limit()
     }
 
     if not rack.layout.has(waiter.station) { fail RestoreError.misfit(waiter.part) }
