@@ -58,64 +58,12 @@ spec fn no_bump_is_due(rack: Rack, waiting: [Claim]) -> Bool {
   }
 }
 
-// Every part that had a slot still has it, or else there's a notice that it was moved from there
-// and it has another. That leaves out the part that was released, if any.
-spec fn keeps_parts(before: Rack, after: Rack, notices: [Notice], released: Part?) -> Bool {
-  after.slots.size == before.slots.size and every slot, content in before.slots {
-    if content is some(held) and held.part != released {
-      after.slots[slot] == content
-        or (after.slots.has(content) and any notice in notices {
-          notice is :moved(move) and move.held == held and move.from == slot
-        })
-    }
-  }
-}
-
-// Every part in the rack had a slot before, or was waiting for one.
-spec fn holds_only(rack: Rack, before: Rack, waiting: [Claim]) -> Bool {
-  every content in rack.slots {
-    if content is some(held) { before.slots.has(content) or waiting.has(held) }
-  }
-}
-
 spec fn has_part(waiting: [Claim], part: Part) -> Bool {
   any waiter in waiting { waiter.part == part }
 }
 
 spec fn queue_length(waiting: [Claim], station: Position) -> Int {
   waiting.count(waiter => waiter.station == station)
-}
-
-// If a claim is still waiting, its station's later claims are still waiting behind it.
-spec fn keeps_order(before: [Claim], after: [Claim], released: Part?) -> Bool {
-  every i in 0..before.size {
-    every j in i + 1..before.size {
-      if before[i].station == before[j].station and before[j].part != released {
-        every at in 0..after.size {
-          if after[at].part == before[i].part {
-            any later in at + 1..after.size { after[later].part == before[j].part }
-          }
-        }
-      }
-    }
-  }
-}
-
-// Every claim that was waiting still is, or else it has a slot and a notice says so. Either way, it
-// has the same station and urgency. That leaves out the part that was released, if any.
-spec fn keeps_claims(
-  before: [Claim],
-  after: [Claim],
-  rack: Rack,
-  notices: [Notice],
-  released: Part?,
-) -> Bool {
-  every waiter in before {
-    waiter.part == released
-      or after.has(waiter)
-      or (rack.slots.has(waiter)
-        and any notice in notices { notice is :granted(to, _) and to == waiter })
-  }
 }
 
 // The waiting claims once `wanted` has marked its own station's claim for that part, if it's
@@ -140,10 +88,7 @@ pub fn Cart.submit(edit self, wanted: Claim) -> Outcome {
   require @rack.layout.has(wanted.station)
   claim terminates
   claim leads_to(old self, result.changes, self)
-  claim keeps_parts(old @rack, @rack, result.notices, released: none)
   spec marked = marked_by(old @waiting, wanted)
-  claim keeps_claims(marked, @waiting, @rack, result.notices, released: none)
-  claim keeps_order(old @waiting, @waiting, released: none)
   claim if not wanted.is_urgent { result.notices.is_empty() }
   claim if result.answer is :refused(_) or (old @rack).holds(wanted.part) {
     self == old self and result.notices.is_empty() and result.changes.is_empty()
@@ -152,13 +97,6 @@ pub fn Cart.submit(edit self, wanted: Claim) -> Outcome {
   claim if (old @rack).holds(wanted.part)
       or (has_part(old @waiting, wanted.part) and not wanted.is_urgent) {
     self == old self and result.changes.is_empty()
-  }
-
-  claim if result.answer is :slot(slot) {
-    slot < @rack.slots.size
-      and @rack.slots[slot] is some(held)
-      and held.part == wanted.part
-      and held.station == wanted.station
   }
 
   // When a waiting claim is repeated, the notices tell all that happens besides its marking.
@@ -284,9 +222,6 @@ fn bump_notices(placement: Placement) -> List<Notice> {
 pub fn Cart.release(edit self, station: Position, part: Part) -> Outcome {
   claim terminates
   claim leads_to(old self, result.changes, self)
-  claim keeps_parts(old @rack, @rack, result.notices, released: part)
-  claim keeps_claims(old @waiting, @waiting, @rack, result.notices, released: part)
-  claim keeps_order(old @waiting, @waiting, released: part)
 
   // Only the station that claimed a part can release it.
   spec is_own = (old @waiting).any(waiter => waiter.part == part and waiter.station == station)
@@ -326,19 +261,10 @@ pub fn Cart.release(edit self, station: Position, part: Part) -> Outcome {
 
   prove vacated.slots == @rack.slots
   prove vacated.waiting == @waiting
-  spec unserved = @waiting
   notices = serve_waiting(edit @rack, edit @waiting)
-  proof order_carries_over(old @waiting, unserved, @waiting, part)
+  proof replay_does_no_harm(vacated, notices)
   proof changes_follow(picture_of(old @rack, old @waiting), :released(part), notices)
   Outcome { answer: :released, notices, changes: [:released(part)] + changes_of_notices(notices) }
-}
-
-// Withdrawing a claim and then serving others keeps the order, since each of those steps does.
-proof fn order_carries_over(first: [Claim], second: [Claim], third: [Claim], released: Part) {
-  require first.all_distinct(waiter => waiter.part)
-  require every waiter in second { first.has(waiter) }, every waiter in third { second.has(waiter) }
-  require keeps_order(first, second, released), keeps_order(second, third, none)
-  claim keeps_order(first, third, released)
 }
 
 // Serves waiting claims until none that's left can be served. One free slot may serve several,
@@ -349,15 +275,10 @@ fn serve_waiting(edit rack: Rack, edit waiting: List<Claim>) -> List<Notice> {
   claim terminates
   claim every waiter in waiting { not rack.has_room_for(waiter.station) }
   claim no_bump_is_due(rack, waiting)
-  claim keeps_parts(old rack, rack, result, released: none)
-  claim keeps_claims(old waiting, waiting, rack, result, released: none)
-  claim keeps_order(old waiting, waiting, released: none)
-  claim every waiter in waiting { (old waiting).has(waiter) }
   claim every station: Position {
     queue_length(waiting, station) <= queue_length(old waiting, station)
   }
 
-  claim holds_only(rack, old rack, old waiting)
   spec start = picture_of(old rack, old waiting)
   claim start.replay(result) == picture_of(rack, waiting)
   claim start.explains_moves(rack.layout, result)
@@ -367,10 +288,6 @@ fn serve_waiting(edit rack: Rack, edit waiting: List<Claim>) -> List<Notice> {
   var notices = List<Notice>()
   loop {
     decreases waiting.size
-    invariant keeps_parts(old rack, rack, notices, released: none)
-    invariant keeps_claims(old waiting, waiting, rack, notices, released: none)
-    invariant keeps_order(old waiting, waiting, released: none)
-    invariant every waiter in waiting { (old waiting).has(waiter) }
     invariant start.replay(notices) == picture_of(rack, waiting)
     invariant start.explains_moves(rack.layout, notices)
     invariant start.spares_urgent_claims(rack.layout, notices)

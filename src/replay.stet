@@ -61,6 +61,68 @@ spec fn Picture.without(self, part: Part) -> Picture {
   }
 }
 
+// A slip in `after` could let the claims that use `replay` allow some harm. So this says, without
+// it, what no series of notices can do to a station.
+pub proof fn replay_does_no_harm(start: Picture, notices: [Notice]) {
+  require start.waiting.all_distinct(waiter => waiter.part)
+  claim if start.replay(notices) is some(end) {
+    keeps_parts(start, notices, end)
+      and keeps_claims(start, notices, end)
+      and keeps_order(start.waiting, end.waiting)
+      and invents_nothing(start, end)
+  }
+
+  if not notices.is_empty() { replay_does_no_harm(start, notices[..notices.size - 1]) }
+}
+
+// Every part that had a slot still has it, or else there's a notice that it was moved from there
+// and it has another.
+spec fn keeps_parts(before: Picture, notices: [Notice], after: Picture) -> Bool {
+  after.slots.size == before.slots.size and every slot, content in before.slots {
+    if content is some(held) {
+      after.slots[slot] == content
+        or (after.slots.has(content) and any notice in notices {
+          notice is :moved(move) and move.held == held and move.from == slot
+        })
+    }
+  }
+}
+
+// Every claim that was waiting still is, or else it has a slot and a notice says so. Either way, it
+// has the same station and urgency.
+spec fn keeps_claims(before: Picture, notices: [Notice], after: Picture) -> Bool {
+  every waiter in before.waiting {
+    after.waiting.has(waiter)
+      or (after.slots.has(waiter)
+        and any notice in notices { notice is :granted(to, _) and to == waiter })
+  }
+}
+
+// Every part that has a slot had one or was waiting, and every claim that waits did so before,
+// once.
+spec fn invents_nothing(before: Picture, after: Picture) -> Bool {
+  after.waiting.all_distinct(waiter => waiter.part)
+    and (every waiter in after.waiting { before.waiting.has(waiter) })
+    and every content in after.slots {
+      if content is some(held) { before.slots.has(content) or before.waiting.has(held) }
+    }
+}
+
+// If a claim is still waiting, its station's later claims are still waiting behind it.
+spec fn keeps_order(before: [Claim], after: [Claim]) -> Bool {
+  every i in 0..before.size {
+    every j in i + 1..before.size {
+      if before[i].station == before[j].station {
+        every at in 0..after.size {
+          if after[at].part == before[i].part {
+            any later in at + 1..after.size { after[later].part == before[j].part }
+          }
+        }
+      }
+    }
+  }
+}
+
 proof fn filter_drops_one(waiting: [Claim], at: Int) {
   require 0 <= at < waiting.size and waiting.all_distinct(waiter => waiter.part)
   claim waiting.filter(waiter => waiter.part != waiting[at].part) == waiting.without(at)
