@@ -1,7 +1,9 @@
 // Answers each claim with a slot, a wait or a refusal, and serves the waiting ones in turn.
+// Each `claim` here states a rule, whose terms are in rules.stet. A `proof` or a `prove` only helps
+// the prover.
 must not panic
 
-part changes, grants, replay, restore, turns
+part changes, grants, replay, restore, rules, turns
 
 import ./layout { Layout, Position, max_slots }
 import ./rack { Claim, Move, Part, Placement, Rack }
@@ -34,47 +36,6 @@ pub type Cart { pub readonly rack: Rack, pub readonly waiting: List<Claim> = [] 
   // Reach is judged by the layout that the cart began with.
   claim every method { @rack.layout == old @rack.layout }
 
-// How many waiting claims README.md allows a station. It's apart from `max_waiting_per_station`, so
-// that a slip in that fails a proof.
-spec fn stated_limit() -> Int { 100 }
-
-spec fn is_within_limit(waiting: [Claim]) -> Bool {
-  every station: Position { queue_length(waiting, station) <= stated_limit() }
-}
-
-spec fn can_wait(rack: Rack, waiting: [Claim]) -> Bool {
-  waiting.all_distinct(waiter => waiter.part) and every waiter in waiting {
-    rack.layout.has(waiter.station) and not rack.holds(waiter.part)
-  }
-}
-
-spec fn is_first_in_queue(waiting: [Claim], at: Int) -> Bool {
-  0 <= at < waiting.size and every i in 0..at { waiting[i].station != waiting[at].station }
-}
-
-spec fn no_bump_is_due(rack: Rack, waiting: [Claim]) -> Bool {
-  every at, waiter in waiting {
-    if waiter.is_urgent and is_first_in_queue(waiting, at) { not rack.can_bump_for(waiter.station) }
-  }
-}
-
-spec fn has_part(waiting: [Claim], part: Part) -> Bool {
-  any waiter in waiting { waiter.part == part }
-}
-
-spec fn queue_length(waiting: [Claim], station: Position) -> Int {
-  waiting.count(waiter => waiter.station == station)
-}
-
-// The waiting claims once `wanted` has marked its own station's claim for that part, if it's
-// urgent.
-spec fn marked_by(waiting: [Claim], wanted: Claim) -> [Claim] {
-  waiting.map(waiter => {
-    is_repeated = waiter.part == wanted.part and waiter.station == wanted.station
-    if is_repeated and wanted.is_urgent { wanted } else { waiter }
-  })
-}
-
 pub fn Cart.new(layout: Layout) -> Cart {
   claim result.rack.layout == layout and result.waiting.is_empty()
   claim every content in result.rack.slots { content is none }
@@ -88,93 +49,22 @@ pub fn Cart.submit(edit self, wanted: Claim) -> Outcome {
   require @rack.layout.has(wanted.station)
   claim terminates
   claim leads_to(old self, result.changes, self)
-  spec marked = marked_by(old @waiting, wanted)
+
+  // A normal claim never moves anyone's part, and a refused one changes nothing.
   claim if not wanted.is_urgent { result.notices.is_empty() }
-  claim if result.answer is :refused(_) or (old @rack).holds(wanted.part) {
-    self == old self and result.notices.is_empty() and result.changes.is_empty()
+  claim if result.answer is :refused(_) { changes_nothing(old self, result, self) }
+
+  // A claim for a part that's already claimed is a repeat, whichever station it comes from.
+  spec is_repeat = (old self).has_claim_for(wanted.part)
+  claim if is_repeat {
+    repeat_is_told_how_it_stands(old self, wanted, result.answer)
   }
 
-  claim if (old @rack).holds(wanted.part)
-      or (has_part(old @waiting, wanted.part) and not wanted.is_urgent) {
-    self == old self and result.changes.is_empty()
-  }
+  claim if is_repeat { repeat_only_marks(old self, wanted, result, self) }
 
-  // When a waiting claim is repeated, the notices tell all that happens besides its marking.
-  spec start = picture_of(old @rack, marked)
-  claim if has_part(old @waiting, wanted.part) {
-    start.replay(result.notices) == picture_of(@rack, @waiting)
-      and start.explains_moves(@rack.layout, result.notices)
-      and start.serves_in_turn(@rack.layout, result.notices)
-  }
-
-  // A station that repeats its claim is told how it stands. No station can take over another's.
-  claim every waiter in old @waiting {
-    if waiter.part == wanted.part {
-      result.answer == if waiter.station == wanted.station { :wait } else { :refused(:taken) }
-    }
-  }
-
-  claim every slot, content in old @rack.slots {
-    if content is some(held) and held.part == wanted.part {
-      if held.station == wanted.station {
-        result.answer is :slot(told) and told == slot
-      } else {
-        result.answer == :refused(:taken)
-      }
-    }
-  }
-
-  // A new claim gets a slot if one in reach is free, or if it may bump and a part can move. If not,
-  // it waits, unless its station's queue is full.
-  spec is_new = not (old @rack).holds(wanted.part) and not has_part(old @waiting, wanted.part)
-  spec may_bump = wanted.is_urgent and every waiter in old @waiting {
-    if waiter.station == wanted.station { not waiter.is_urgent }
-  }
-
-  claim if is_new {
-    if (old @rack).has_room_for(wanted.station)
-        or (may_bump and (old @rack).can_bump_for(wanted.station)) {
-      result.answer is :slot(_)
-    } else if queue_length(old @waiting, wanted.station) < stated_limit() {
-      result.answer == :wait
-    } else {
-      result.answer == :refused(:full)
-    }
-  }
-
-  // If it waits, it's last in the queue.
-  claim if is_new and result.answer is :wait {
-    @waiting == old @waiting + [wanted] and @rack == old @rack and result.notices.is_empty()
-  }
-
-  // If it gets a slot, its answer and notices tell all that has changed.
-  claim if is_new and result.answer is :slot(slot) {
-    picture_of(old @rack, old @waiting).replay(result.notices) is some(cleared)
-      and cleared.is_free(slot)
-      and @rack.slots == cleared.slots.with_item_at(slot, wanted)
-      and @waiting == old @waiting
-  }
-
-  // It moves one part at most, to take that part's slot, and only if none in its reach is free.
-  claim if is_new and not result.notices.is_empty() {
-    result.notices is [:moved(move)]
-      and result.answer == :slot(move.from)
-      and not (old @rack).has_room_for(wanted.station)
-  }
-
-  // It passes one of its station's waiting claims only if it's urgent and that one isn't.
-  claim if is_new and result.answer is :slot(_) {
-    every waiter in old @waiting {
-      if waiter.station == wanted.station { wanted.is_urgent and not waiter.is_urgent }
-    }
-  }
-
-  // Nor does it take a slot from a waiting claim that could have been served.
-  claim if is_new and result.answer is :slot(_) {
-    every at in 0..(old @waiting).size {
-      not picture_of(old @rack, old @waiting).can_serve(@rack.layout, at)
-    }
-  }
+  claim if not is_repeat { new_claim_gets_its_due(old self, wanted, result.answer) }
+  claim if not is_repeat { new_claim_is_only_added(old self, wanted, result, self) }
+  claim if not is_repeat and result.answer is :slot(_) { new_claim_may_go_first(old self, wanted) }
 
   if @rack.slot_of(wanted.part) is some(slot) {
     if @rack.slots[slot]?.station != wanted.station { return refusal(:taken) }
@@ -220,30 +110,19 @@ pub fn Cart.release(edit self, station: Position, part: Part) -> Outcome {
   claim leads_to(old self, result.changes, self)
 
   // Only the station that claimed a part can release it.
-  spec is_own = (old @waiting).any(waiter => waiter.part == part and waiter.station == station)
-    or (old @rack.slots).any(
-      content => content is some(held) and held.part == part and held.station == station
-    )
-  spec is_claimed = (old @rack).holds(part) or has_part(old @waiting, part)
-  claim if is_own {
+  claim if (old self).is_claimed_by(station, part) {
     result.answer is :released
   } else {
-    result.answer == :refused(if is_claimed { :taken } else { :unknown })
-      and self == old self
-      and result.notices.is_empty()
-      and result.changes.is_empty()
+    result.answer == :refused(if (old self).has_claim_for(part) { :taken } else { :unknown })
+      and changes_nothing(old self, result, self)
   }
 
   // A released part has left both the slots and the queue.
-  claim if result.answer is :released { not @rack.holds(part) and not has_part(@waiting, part) }
+  claim if result.answer is :released { not @has_claim_for(part) }
 
   // The notices tell all that happens once it has left.
   spec vacated = picture_of(old @rack, old @waiting).without(part)
-  claim if result.answer is :released {
-    vacated.replay(result.notices) == picture_of(@rack, @waiting)
-      and vacated.explains_moves(@rack.layout, result.notices)
-      and vacated.serves_in_turn(@rack.layout, result.notices)
-  }
+  claim if result.answer is :released { is_served_fairly(vacated, result.notices, self) }
 
   if @rack.slot_of(part) is some(slot) {
     if @rack.slots[slot]?.station != station { return refusal(:taken) }

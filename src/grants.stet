@@ -130,13 +130,3 @@ fn turn_order(waiting: [Claim]) -> List<Int> {
 fn bump_notices(placement: Placement) -> List<Notice> {
   if placement.bump is some(move) { [:moved(move)] } else { [] }
 }
-
-spec fn goes_before(waiting: [Claim], a: Int, b: Int) -> Bool {
-  0 <= a < waiting.size
-    and 0 <= b < waiting.size
-    and if waiting[a].is_urgent == waiting[b].is_urgent { a < b } else { waiting[a].is_urgent }
-}
-
-spec fn has_way_in(rack: Rack, wanted: Claim) -> Bool {
-  rack.has_room_for(wanted.station) or (wanted.is_urgent and rack.can_bump_for(wanted.station))
-}

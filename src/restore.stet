@@ -73,9 +73,7 @@ pub fn Cart.restore(layout: Layout, saved: Snapshot) -> (Cart, List<Notice>) {
     (restored, told) = result
     restored.rack.layout == layout
       and holds_the_same(start.slots, saved.slots)
-      and start.replay(told) == picture_of(restored.rack, restored.waiting)
-      and start.explains_moves(layout, told)
-      and start.serves_in_turn(layout, told)
+      and is_served_fairly(start, told, restored)
   }
 
   var rack = restore_rack(layout, saved.slots)

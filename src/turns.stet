@@ -60,3 +60,14 @@ spec fn Picture.could_use(self, layout: Layout, station: Position, free: Positio
       and layout.reaches(held.station, free)
   }
 }
+
+// The last two state no rule. They only help the proof of `serve_next`.
+spec fn goes_before(waiting: [Claim], a: Int, b: Int) -> Bool {
+  0 <= a < waiting.size
+    and 0 <= b < waiting.size
+    and if waiting[a].is_urgent == waiting[b].is_urgent { a < b } else { waiting[a].is_urgent }
+}
+
+spec fn has_way_in(rack: Rack, wanted: Claim) -> Bool {
+  rack.has_room_for(wanted.station) or (wanted.is_urgent and rack.can_bump_for(wanted.station))
+}
