@@ -22,6 +22,8 @@ fn serve_waiting(edit rack: Rack, edit waiting: List<Claim>) -> List<Notice> {
   var notices = List<Notice>()
   loop {
     decreases waiting.size
+
+    // The notices so far already meet the claims.
     invariant start.replay(notices) == picture_of(rack, waiting)
     invariant start.explains_moves(rack.layout, notices)
     invariant start.spares_urgent_claims(rack.layout, notices)
@@ -112,6 +114,7 @@ fn turn_order(waiting: [Claim]) -> List<Int> {
       first < at and is_first_in_queue(waiting, first) and not waiting[first].is_urgent
     }
 
+    // `has_first` marks just the stations that have been seen.
     invariant every i in 0..at { has_first[waiting[i].station] }
     invariant every station in 0..max_slots {
       if has_first[station] {

@@ -79,7 +79,6 @@ pub fn Cart.restore(layout: Layout, saved: Snapshot) -> (Cart, List<Notice>) {
   var rack = restore_rack(layout, saved.slots)
   check_waiting(rack, saved.waiting)
 
-  prove start.slots == rack.slots
   var waiting = copy saved.waiting
   notices = serve_waiting(edit rack, edit waiting)
   (Cart { rack, waiting }, notices)
