@@ -20,24 +20,12 @@ None.
 14. With 512 open files, no number of `CART` readers keeps a station from connecting.
 
 ## Other rules
-- Of two free slots that are equally near, the lower number is chosen.
-- A bump takes the nearest slot whose part can move, and that part goes to the free slot nearest its own station. An urgent part can be bumped too. One bump moves one part, and never a chain of them.
-- A new urgent claim that can bump does so at once, ahead of its station's waiting normal claims, since it never waits. It doesn't pass a waiting urgent one.
-- An urgent claim that can't bump waits, keeps its turn, and bumps later if it's first at its station and a part can move.
-- Among stations, the oldest urgent claim that can be served goes first, and if there's none, the oldest normal one. That's decided afresh after each grant. Age counts from when a claim was made, even if it was marked urgent later.
-- A waiting urgent claim doesn't pass its own station's waiting normal claims, and they don't take its turn. So another station's older normal claim may go before both.
-- An urgent claim that can't be served holds up no other station, and no slot is kept for it. A run of urgent claims can keep a normal one waiting for any length of time.
+- A bump takes the nearest slot whose part can move, even if that part is urgent, and the part goes to the free slot nearest its own station. One bump moves one part, and never a chain of them. Of two slots that are equally near, the lower number is chosen, for a claim as for a bump.
 - Marking a waiting claim urgent is answered with `WAIT`, and `GRANTED` follows at once if it's first at its station and can bump. Repeating it without `URGENT` leaves it urgent.
-- A name means one physical part, so while one station has claimed it, another's claim is refused, even if it's urgent.
-- With 100 claims waiting, a station's next one that would wait is refused, even if it's urgent.
 - Slots and stations keep their positions as the cart moves, and two stations can't share one.
-- A listing has the held parts by slot, and then the waiting ones, oldest first.
+- Extra spaces and tabs may surround a line's words, and a position may have leading zeros. The protocol's own words have to be in capitals.
 - When the server runs out of room for connections, new ones wait for up to a second. After that, and until there's room, even a station that's reconnecting gets `BYE busy`. Only a lack of open files, or connections that aren't `CART` readers, can cause that. A client that takes over a second to send `CART` isn't a reader until it does.
-- Claims never expire. To clear those of a dead station, connect as that station and release them.
-- A station may be silent for as long as it likes. A connection is closed if it's silent for 60 s before its first line or partway through a line, accepts no output for 60 s (10 minutes after `CART`), falls 256 KB behind, or sends a line over 256 bytes.
-- Claims that a new size or reach lets the server serve are saved as served once it has its address, and before it says that it's listening, so the old size or reach may no longer fit.
-- `CART` needs no sign-in, and whatever follows it on its connection is ignored.
-- A `CART` reader's progress is what its system acknowledges, which comes in steps of 100 KB or more. So one that reads under about 200 bytes a second may count as stalled. What it sends is never progress.
-- A `CART` reader has received its listing once its system has acknowledged all of it, even if the reader hasn't read it yet. The server then keeps the connection, and ignores its input, until the reader closes it, ten minutes pass or a new reader needs the place. What's sent after that is answered with a reset.
+- A station may be silent for as long as it likes. A connection is closed if it's silent for 60 s before its first line or partway through a line, or sends a line over 256 bytes. A station's is also closed if it accepts no output for 60 s, or falls 256 KB behind.
+- A `CART` reader has received what its system has acknowledged, even if it hasn't read that yet, and nothing else counts as progress. That comes in steps of 100 KB or more, so one that reads under about 200 bytes a second may count as stalled. Once it has received everything, the server keeps the connection until the reader closes it, ten minutes pass or a new reader needs the place. What's sent after that is answered with a reset.
 - A save has failed if the disk refuses the write, keeps refusing to sync it for a second, or takes 30 s over it. If only the compacting of the log fails, that's reported on standard error and tried again later, since no change is lost.
 - If a shutdown can't wait for a slow disk, connections with unsent lines are closed with no `BYE`.
