@@ -37,7 +37,7 @@ fn main() {
 }
 
 fn serve_saved(address: net.Address, layout: Layout, path: Path) {
-  folder = saving.open(path)
+  var (folder, log) = saving.open(path)
   (cart, notices) = Cart.restore(layout, folder.snapshot()) catch e {
     match e {
       :misfit(part) =>
@@ -46,7 +46,10 @@ fn serve_saved(address: net.Address, layout: Layout, path: Path) {
     }
   }
 
-  saving.serve(folder, notices, address, listen(address), cart)
+  socket = listen(address)
+
+  // Only main's module may provide the log without an opt-out from the limits in package.stet.
+  with wal.Wal = edit log { saving.serve(folder, notices, address, socket, cart) }
 }
 
 // Connections wait in the system's queue from here until `talk.serve`.

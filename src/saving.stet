@@ -18,10 +18,11 @@ const min_log_growth = 64 << 10
 fn marker_in(folder: Path) -> Path { "{folder}/claims.begun" }
 
 // A data folder that this server has locked. `ledger` has the claims that were saved in it.
-pub type Folder { path: Path, log: wal.Writer, ledger: Ledger }
+pub type Folder { path: Path, ledger: Ledger }
 
-// Locks the folder, which is made if it's missing, and reads its records.
-pub fn open(path: Path) -> Folder {
+// Locks the folder, which is made if it's missing, and reads its records. The log that this
+// returns is for the caller to provide around `serve`.
+pub fn open(path: Path) -> (Folder, wal.Writer) {
   var ledger = Ledger(), has_records = false
   var log = wal.open(path, "claims", encoded => {
     changes = decode(encoded) else return false
@@ -35,7 +36,7 @@ pub fn open(path: Path) -> Folder {
   }
 
   log.set_checkpoint_size(min_log_growth)
-  Folder { path, log, ledger }
+  (Folder { path, ledger }, log)
 }
 
 pub fn Folder.snapshot(self) -> Snapshot { @ledger.snapshot() }
@@ -52,8 +53,8 @@ pub fn serve(
   socket: net.Conn,
   cart: Cart,
 ) {
-  Folder { path, log, ledger } = take folder
-  with Recorded = take ledger, wal.Wal = take log, Journal = OnDisk {} {
+  Folder { path, ledger } = take folder
+  with Recorded = take ledger, Journal = OnDisk {} {
     Journal.record(changes_of_notices(notices))
     tasks.cancel_when(
       () => {
