@@ -86,8 +86,10 @@ pub fn Cart.submit(edit self, wanted: Claim) -> Outcome {
   }
 
   // A station with waiting claims has no free slot in reach, so a new claim can pass them only by a
-  // bump. It may pass the normal ones, which couldn't have used that bump.
-  is_behind_urgent = @waiting.any(waiter => waiter.station == wanted.station and waiter.is_urgent)
+  // bump. It may pass the normal ones, which couldn't have used that bump. A normal claim never
+  // bumps, so it needn't search for urgent ones.
+  is_behind_urgent = wanted.is_urgent
+    and @waiting.any(waiter => waiter.station == wanted.station and waiter.is_urgent)
   if not is_behind_urgent and @rack.place(wanted) is some(placement) {
     notices = bump_notices(placement)
     changes = changes_of_notices(notices) + [:placed(wanted, placement.slot)]
